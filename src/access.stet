@@ -1,10 +1,18 @@
 // Who may do what. A handler's first parameter names the lowest role that may call it.
+import json { Json }
+import server/http
 import server/verbs
 
 // Each role includes the ones before it. A member's saved role is the position in this list, so
 // changing the order would change what existing accounts may do.
 pub type Role = observer | clerk | supervisor | admin
+pub Role is Json
 
 pub fn Role.rank(self) -> Int { Int(self) }
 
+pub fn Role.of_rank(rank: Int) -> Role {
+  Role.all.get(rank) else panic("accounts are only given a Role's rank")
+}
+
 pub type Supervisor = verbs.HasRole<Text, 2>
+pub type Admin = http.Staff<Text>  // main sets `staff_role` to the admin's.

@@ -1,21 +1,78 @@
-// Logging in and out. Nobody can sign themselves up.
-import server/http { Anyone, NoLimit, Request, Response, SignedIn }
+// Logging in, and the admin's routes for accounts. Nobody can sign themselves up.
+import error
+import json { Json }
+import server/account
+import server/http { Anyone, Created, NoLimit, Reply, Request, Response, SignedIn }
 import server/members
 import server/verbs { Verbs }
+import ./access { Admin, Role }
 import ./state { database }
 
 pub fn add_routes(edit router: http.Router<Text>) {
   router.write("POST /logout", log_out)
+  router.read("GET /accounts", list)
+  router.write("DELETE /accounts/:member", remove)
 
   // Hashing a password needs a longer time limit.
-  router.with(members.slow, group => { group.write("POST /login", log_in) })
+  router.with(members.slow, group => {
+    group.write("POST /login", log_in)
+    group.write("PUT /password", change_password)
+    group.write("POST /accounts", create)
+  })
 }
 
-// server/members limits wrong guesses itself.
+data AccountView is Json { id: Text, name: Text, role: Role }
+
+fn view(member: members.Member) -> AccountView {
+  AccountView { id: member.id, name: member.name, role: Role.of_rank(member.role) }
+}
+
+// server/members limits wrong guesses itself, and adds the session's token to the reply.
 fn log_in(_: Anyone<NoLimit>, request: Request) -> Response {
-  members.log_in_by_name(request, database)
+  login = members.login_in(request, "name")
+  members.log_in(request, login, database, (_, member) => http.json_of(200, view(member)))
 }
 
 fn log_out(caller: SignedIn<Text>, request: Request) -> Response {
   members.log_out(request, caller, database)
+}
+
+data PasswordChange is Json { password: account.Password, new_password: account.Password }
+
+fn change_password(caller: SignedIn<Text>, request: Request, change: PasswordChange) -> Response {
+  members.new_password(
+    request,
+    caller,
+    change.password,
+    change.new_password,
+    database,
+    (_, member) => http.json_of(200, view(member)),
+  )
+}
+
+data NewAccount is Json { name: Text, password: Text, role: Role }
+
+fn create(admin: Admin, request: Request, new: NewAccount) -> Response {
+  // One admin can't remove another, so a second one could never be taken back.
+  error.check(new.role is not :admin, "an admin can only be added when the server starts")
+  password = members.hash_password(new.password, database)
+  database.write(request, admin, (_, tx) => {
+    member = members.add_account(edit tx, new.name, password, database)
+    members.set_role(edit tx, member.id, new.role.rank(), members.as_staff(admin), database)
+    Created(AccountView { id: member.id, name: member.name, role: new.role }).respond()
+  })
+}
+
+data AccountList is Json { accounts: List<AccountView> }
+
+fn list(_: Admin) -> AccountList {
+  AccountList { accounts: database.members().list().items.map(member => view(member)) }
+}
+
+// What the member entered belongs to the county, so it stays.
+fn remove(admin: Admin, request: Request, member: Str) -> Response {
+  database.write(request, admin, (_, tx) => {
+    members.remove_account(edit tx, member, members.as_staff(admin), database)
+    http.empty(204)
+  })
 }

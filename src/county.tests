@@ -1,4 +1,5 @@
 // Helpers for the scenes, which run the real server on a simulated network, disk and clock.
+import json
 import server/scenarios { TestClient, anonymous, as_user }
 import ./main
 
@@ -12,3 +13,12 @@ pub fn log_in(name: Str) -> TestClient {
 }
 
 pub fn admin() -> TestClient { log_in("ada") }
+
+pub fn account_json(name: Str, role: Str) -> Text {
+  json.object().put("name", name).put("password", "{name} password").put("role", role).finish()
+}
+
+pub fn hire(name: Str, role: Str) -> TestClient {
+  expect admin().post("/accounts", account_json(name, role)).status() == 201
+  log_in(name)
+}
