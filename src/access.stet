@@ -14,5 +14,6 @@ pub fn Role.of_rank(rank: Int) -> Role {
   Role.all.get(rank) else panic("accounts are only given a Role's rank")
 }
 
+pub type Clerk = verbs.HasRole<Text, 1>
 pub type Supervisor = verbs.HasRole<Text, 2>
 pub type Admin = http.Staff<Text>  // main sets `staff_role` to the admin's.

@@ -22,3 +22,16 @@ pub fn hire(name: Str, role: Str) -> TestClient {
   expect admin().post("/accounts", account_json(name, role)).status() == 201
   log_in(name)
 }
+
+// Returns the new audit's path.
+pub fn new_audit(supervisor: TestClient) -> Text {
+  "/audits/{supervisor.post("/audits", `{"name":"May"}`).text_at("id")}"
+}
+
+pub fn batch_json(id: Str, ballots: Int, box: Int) -> Text {
+  json.object().put("batch", id).put("ballots", ballots).put("box", box).finish()
+}
+
+pub fn add_batch(clerk: TestClient, audit: Str, id: Str, ballots: Int, box: Int = 1) {
+  expect clerk.post("{audit}/batches", batch_json(id, ballots, box)).status() == 201
+}

@@ -12,11 +12,13 @@ import server/saved_state
 import ./access { Role }
 import ./accounts
 import ./audits
+import ./batches
 import ./state { database }
 
 fn add_routes(edit router: http.Router<Text>) {
   accounts.add_routes(edit router)
   audits.add_routes(edit router)
+  batches.add_routes(edit router)
   router.health("/healthz", () => true)
 }
 
@@ -31,7 +33,7 @@ fn main() {
   http_config = http.Config {
     max_body: 65_536,
     staff_role: Role.admin.rank(),
-    logged_params: ["member"],
+    logged_params: ["member", "audit", "batch"],
   }
 
   // Check the settings first, since opening the data may upgrade it, and that can't be undone.

@@ -8,8 +8,33 @@ fn is_allowed(before: State, role: Role, make_edit: fn(edit State)) -> Bool {
   tx.broken_rule is none
 }
 
+const batch = Batch { ballots: 10, box: 1 }
+
+// Audit "a", which has the batch "P1".
+fn open_state() -> State {
+  var state = State {}
+  state.audits.put("a", Audit { name: "May" })
+  state.batches.put(("a", "P1"), batch)
+  state
+}
+
 test "only a supervisor changes an audit" {
   role = each(Role.all)
   is_saved = is_allowed(State {}, role, state => state.audits.put("a", Audit { name: "May" }))
   expect is_saved == (role is :supervisor | :admin)
+}
+
+test "only staff change a batch" {
+  role = each(Role.all)
+  is_saved = is_allowed(open_state(), role, state => state.batches.remove(("a", "P1")))
+  expect is_saved == (role is not :observer)
+}
+
+test "a manifest has at most 100,000 batches" {
+  set_time_limit(120s)
+  var full = open_state()
+  for i in 2..100_000 { full.batches.put(("a", "P{i}"), batch) }
+  expect is_allowed(full, :clerk, state => state.batches.put(("a", "last"), batch))
+  full.batches.put(("a", "last"), batch)
+  expect not is_allowed(full, :clerk, state => state.batches.put(("a", "extra"), batch))
 }

@@ -1,0 +1,72 @@
+// The routes with which clerks build an audit's manifest.
+import error
+import json { Json }
+import server/http { Created, Reply, Request, Response }
+import server/verbs { Verbs }
+import ./access { Clerk }
+import ./manifest { Ballots, BatchId }
+import ./state { Batch, BoxNumber, database }
+
+pub fn add_routes(edit router: http.Router<Text>) {
+  router.read("GET /audits/:audit/batches", list)
+  router.write("POST /audits/:audit/batches", create)
+  router.write("PUT /audits/:audit/batches/:batch", correct)
+  router.write("DELETE /audits/:audit/batches/:batch", remove)
+}
+
+data BatchView { batch: Text, ballots: Int, box: Int }
+BatchView is Json
+
+fn view(id: Str, batch: Batch) -> BatchView {
+  BatchView { batch: id, ballots: batch.ballots, box: batch.box }
+}
+
+type PageSize = Int where 1 <= it <= 1_000
+data Wanted is http.Query { from: Text = "", limit: PageSize = 200 }
+
+data BatchPage { batches: List<BatchView>, next: Text? }
+BatchPage is Json { writes_null = true }
+
+fn list(_: Clerk, request: Request, audit: Str, wanted: Wanted) -> BatchPage {
+  database.read(request, state => {
+    _ = state.audit(audit)
+    rows = state.batches.all().under(audit)
+    page = rows.page(wanted.from, wanted.limit, ((_, id), batch) => view(id, batch))
+    BatchPage { batches: page.items, next: page.next }
+  })
+}
+
+data NewBatch is Json { batch: BatchId, ballots: Ballots, box: BoxNumber }
+
+// Adding is apart from correcting, so that two clerks who use one id can't silently lose a batch.
+fn create(clerk: Clerk, request: Request, audit: Str, new: NewBatch) -> Response {
+  database.write(request, clerk.caller, (state, _) => {
+    _ = state.audit(audit)
+    batch = Batch { ballots: new.ballots, box: new.box }
+    if state.batches.has((audit, new.batch))
+        or state.batches.has_conflict((audit, new.batch), batch) {
+      fail error.conflict("the manifest already has this batch", code: "batch_exists")
+    }
+
+    state.batches.insert((audit, new.batch), batch)
+    Created(view(new.batch, batch)).respond()
+  })
+}
+
+data Correction is Json { ballots: Ballots, box: BoxNumber }
+
+fn correct(clerk: Clerk, request: Request, audit: Str, batch: Str, new: Correction) -> Response {
+  database.write(request, clerk.caller, (state, _) => {
+    corrected = Batch { ..state.batch(audit, batch), ballots: new.ballots, box: new.box }
+    state.batches.put((audit, batch), corrected)
+    http.json_of(200, view(batch, corrected))
+  })
+}
+
+fn remove(clerk: Clerk, request: Request, audit: Str, batch: Str) -> Response {
+  database.write(request, clerk.caller, (state, _) => {
+    _ = state.batch(audit, batch)
+    state.batches.remove((audit, batch))
+    http.empty(204)
+  })
+}
