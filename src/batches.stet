@@ -14,11 +14,11 @@ pub fn add_routes(edit router: http.Router<Text>) {
   router.write("DELETE /audits/:audit/batches/:batch", remove)
 }
 
-data BatchView { batch: Text, ballots: Int, box: Int }
-BatchView is Json
+data BatchView { batch: Text, ballots: Int, box: Int, scan_sha256: Text? }
+BatchView is Json { writes_null = true }
 
 fn view(id: Str, batch: Batch) -> BatchView {
-  BatchView { batch: id, ballots: batch.ballots, box: batch.box }
+  BatchView { batch: id, ballots: batch.ballots, box: batch.box, scan_sha256: batch.scan?.sha256 }
 }
 
 type PageSize = Int where 1 <= it <= 1_000

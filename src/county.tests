@@ -1,10 +1,16 @@
 // Helpers for the scenes, which run the real server on a simulated network, disk and clock.
+import codec
 import json
-import server/scenarios { TestClient, anonymous, as_user }
+import sha256
+import server/scenarios { Reply, TestClient, anonymous, as_user }
 import ./main
 
 pub fn with_server(scene: fn()) {
-  scenarios.run(main.main, settings: ["ADMIN_NAME=ada", "ADMIN_PASSWORD=ada password"], scene)
+  scenarios.run(
+    main.main,
+    settings: ["DATA=data", "ADMIN_NAME=ada", "ADMIN_PASSWORD=ada password"],
+    scene,
+  )
 }
 
 pub fn log_in(name: Str) -> TestClient {
@@ -35,3 +41,12 @@ pub fn batch_json(id: Str, ballots: Int, box: Int) -> Text {
 pub fn add_batch(clerk: TestClient, audit: Str, id: Str, ballots: Int, box: Int = 1) {
   expect clerk.post("{audit}/batches", batch_json(id, ballots, box)).status() == 201
 }
+
+pub fn upload_scan(clerk: TestClient, audit: Str, id: Str, contents: Str) -> Reply {
+  clerk.call_with_bytes("PUT", "{audit}/batches/{id}/scan", contents)
+}
+
+pub fn hash_of(contents: Str) -> Text { codec.hex(sha256.sha256(contents)) }
+
+// Where the server keeps the scan that was uploaded with these contents.
+pub fn scan_file(contents: Str) -> Text { "data/scans/{hash_of(contents)}" }

@@ -4,6 +4,7 @@ import server/saved_state { Tx }
 import server/store
 import ./access { Role }
 import ./manifest { Ballots, max_batches }
+import ./scan_files { Scan }
 
 pub type AuditName = Text where not it.is_blank() and it.char_count() <= 200
 
@@ -12,7 +13,7 @@ pub data Audit { name: AuditName }
 
 pub type BoxNumber = Int where it >= 0
 
-pub data Batch { ballots: Ballots, box: BoxNumber }
+pub data Batch { ballots: Ballots, box: BoxNumber, scan: Scan? = none }
 
 // "P1" and "p1" would be one batch entered twice, which would double its chance.
 pub data BatchIndexes { id_in_lower_case: store.Index<(Text, Text)> }

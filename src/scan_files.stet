@@ -1,0 +1,67 @@
+// The scans' files. Each is DATA/scans/HASH, where HASH is the SHA-256 of what was uploaded, and is
+// checked against that whenever it's read. No file is ever deleted, so a read can't race with a
+// correction, and a lost one can be put back from any copy.
+//
+// This doesn't use server/attachments, which sends a stored file without showing us its bytes.
+import codec
+import error
+import io
+import settings
+import sha256
+import unix
+import server/http { Request }
+
+pub const max_scan_bytes = 64 << 20
+
+// Scans leave this much of the disk to the store, so that an audit can go on when they've filled
+// it.
+const reserved_bytes = 200 << 20
+
+// What a batch's row remembers of its scan.
+pub data Scan { sha256: Text, size: Size }
+
+pub fn Scan.of(contents: [u8]) -> Scan {
+  Scan { sha256: codec.hex(sha256.sha256(contents)), size: contents.size }
+}
+
+pub type Reading = intact(List<u8>) | missing | damaged
+
+// main opens this, and gives it to the functions below.
+pub type Folder { path: Path }
+
+pub fn Folder.open(data: Path) -> Folder {
+  path: Path = "{data}/scans"
+  io.make_folders(path)
+  Folder { path }
+}
+
+fn folder() -> Path { settings.Given<Folder>.get().path }
+
+// The file is on the disk when this returns. It replaces any damaged copy of the same scan.
+pub fn save(scan: Scan, contents: [u8]) {
+  // A file system that doesn't give its size reports 0 for everything.
+  if FileInfo.disk_space(folder()) is :ok(space) and space.total > 0 {
+    if space.available < contents.size + reserved_bytes {
+      fail error.new(507, "there's no room for more scans", code: "full")
+    }
+  }
+
+  io.save("{folder()}/{scan.sha256}", contents)
+}
+
+// `expected` is none for a batch whose scan was never uploaded.
+pub fn read(request: Request, expected: Scan?) -> Reading {
+  scan = expected else return :missing
+  contents = io.read("{folder()}/{scan.sha256}", max_bytes: scan.size) catch e {
+    if e.reason is :missing { return :missing }
+
+    // These say nothing about the file, so the caller has to ask again.
+    if e.reason.is_transient() or e.reason is :canceled { fail e }
+
+    // It has grown, or the disk can't give it back.
+    Log.line("can't read a scan: {e}")
+    return :damaged
+  }
+
+  if request.compute(() => Scan.of(contents)) == scan { :intact(contents) } else { :damaged }
+}

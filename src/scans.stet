@@ -1,0 +1,57 @@
+// The routes that upload and download a batch's scan.
+import error
+import json { Json }
+import server/http { Request, Response }
+import server/verbs { Verbs }
+import ./access { Clerk }
+import ./scan_files { Scan, max_scan_bytes }
+import ./state { Batch, database }
+
+pub fn add_routes(edit router: http.Router<Text>) {
+  router.with(http.Options { max_body: max_scan_bytes }, group => {
+    group.write("PUT /audits/:audit/batches/:batch/scan", upload)
+  })
+
+  router.read("GET /audits/:audit/batches/:batch/scan", download)
+}
+
+data Receipt is Json { scan_sha256: Text, bytes: Int }
+
+// The file is saved before the row that names it, so a crash between the two only leaves a spare
+// file.
+fn upload(clerk: Clerk, request: Request, audit: Str, batch: Str, body: http.Body) -> Response {
+  error.check(not body.bytes.is_empty(), "the scan is empty", code: "empty_scan")
+  scan = request.compute(() => Scan.of(body.bytes))
+
+  // This is checked again in the change. Here it keeps a refused upload off the disk.
+  _ = database.state().batch(audit, batch)
+  scan_files.save(scan, body.bytes)
+  database.write(request, clerk.caller, (state, _) => {
+    state.batches.put((audit, batch), Batch { ..state.batch(audit, batch), scan })
+    http.json_of(200, Receipt { scan_sha256: scan.sha256, bytes: scan.size })
+  })
+}
+
+fn download(_: Clerk, request: Request, audit: Str, batch: Str) -> Response {
+  scan = database.state().batch(audit, batch).scan
+  match take scan_files.read(request, scan) {
+    :intact(contents) => http.download("{batch}{extension(contents)}", contents)
+    :missing => fail error.new(404, "this batch's scan is missing", code: "scan_missing")
+    :damaged => fail error.conflict("this batch's scan is damaged", code: "scan_damaged")
+  }
+}
+
+// A scan may be in any format. This only helps the downloader's computer to open it.
+table extension(contents: [u8]) -> Str {
+  ['%', 'P', 'D', 'F', ..]  => ".pdf"
+  [0x89, 'P', 'N', 'G', ..] => ".png"
+  [0xff, 0xd8, 0xff, ..]    => ".jpg"
+  ['I', 'I', '*', 0, ..] or ['M', 'M', 0, '*', ..] => ".tif"
+  else                      => ".bin"
+}
+
+expect extension("%PDF-1.7") == ".pdf"
+expect extension([0x89, 'P', 'N', 'G', 13]) == ".png"
+expect extension([0xff, 0xd8, 0xff, 0xe0]) == ".jpg"
+expect extension(['M', 'M', 0, '*']) == ".tif"
+expect extension("%P") == ".bin"

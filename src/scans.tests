@@ -1,0 +1,75 @@
+import tasks
+import server/scenarios { count_files_containing, power_loss, remove_file, start, write_file }
+import ./county { add_batch, admin, hash_of, new_audit, scan_file, upload_scan, with_server }
+
+with scenarios
+
+test "a scan comes back as it was uploaded, after a correction and a power failure" {
+  with_server(() => {
+    ada = admin()
+    audit = new_audit(ada)
+    add_batch(ada, audit, "P1", 10)
+    expect ada.get("{audit}/batches/P1/scan").text_at("error") == "scan_missing"
+    expect upload_scan(ada, audit, "P1", "blurred").status() == 200
+    expect upload_scan(ada, audit, "P1", "%PDF sharp").text_at("scan_sha256")
+      == hash_of("%PDF sharp")
+    expect ada.put("{audit}/batches/P1", `{"ballots":11,"box":2}`).status() == 200
+
+    power_loss()
+    start([])
+    scan = ada.get("{audit}/batches/P1/scan")
+    expect scan.body == "%PDF sharp" and scan.header("content-disposition").contains("P1.pdf")
+    expect ada.get("{audit}/batches").text_at("batches.0.scan_sha256") == hash_of("%PDF sharp")
+  })
+}
+
+test "a refused upload stores nothing" {
+  with_server(() => {
+    ada = admin()
+    audit = new_audit(ada)
+    add_batch(ada, audit, "P1", 10)
+    expect upload_scan(ada, audit, "P1", "").status() == 400
+    expect upload_scan(ada, audit, "P2", "stray sheet").status() == 404
+    expect count_files_containing("stray sheet") == 0
+  })
+}
+
+test "a scan that's altered, cut short, grown or lost is never sent, until it's uploaded again" {
+  with_server(() => {
+    ada = admin()
+    audit = new_audit(ada)
+    add_batch(ada, audit, "P1", 10)
+    expect upload_scan(ada, audit, "P1", "Yes 6 No 4").status() == 200
+    for contents in ["Yes 4 No 6", "Yes 6", "", "Yes 6 No 40"] {
+      write_file(scan_file("Yes 6 No 4"), contents)
+      reply = ada.get("{audit}/batches/P1/scan")
+      expect reply.status() == 409 and reply.text_at("error") == "scan_damaged"
+    }
+
+    remove_file(scan_file("Yes 6 No 4"))
+    reply = ada.get("{audit}/batches/P1/scan")
+    expect reply.status() == 404 and reply.text_at("error") == "scan_missing"
+
+    expect upload_scan(ada, audit, "P1", "Yes 6 No 4").status() == 200
+    expect ada.get("{audit}/batches/P1/scan").body == "Yes 6 No 4"
+  })
+}
+
+test "whatever fails, an acknowledged scan is kept, and no batch names a file that isn't there" {
+  with_server(() => {
+    ada = admin()
+    audit = new_audit(ada)
+    for i in 0..2 { add_batch(ada, audit, "P{i}", 10) }
+    replies = simulate(() => tasks.map_index(2, i => upload_scan(ada, audit, "P{i}", "sheet {i}")))
+
+    power_loss()
+    start([])
+    for i, reply in replies {
+      is_listed = ada.get("{audit}/batches").contains(hash_of("sheet {i}"))
+      if reply.end is :status(200) { expect is_listed }
+      if is_listed {
+        expect ada.get("{audit}/batches/P{i}/scan").body == "sheet {i}"
+      }
+    }
+  })
+}
