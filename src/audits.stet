@@ -1,13 +1,60 @@
-// The routes for an audit as a whole.
+// The routes for an audit as a whole, up to freezing its manifest.
+import error
 import json { Json }
-import server/http { Created, Reply, Request, Response }
+import server/http { Created, Reply, Request, Response, SignedIn }
+import server/saved_state { Tx }
 import server/verbs { Verbs }
 import ./access { Supervisor }
-import ./state { Audit, AuditName, database }
+import ./state { Audit, AuditName, BallotCount, Freeze, State, database }
 
-pub fn add_routes(edit router: http.Router<Text>) { router.write("POST /audits", create) }
+pub fn add_routes(edit router: http.Router<Text>) {
+  router.read("GET /audits", list)
+  router.write("POST /audits", create)
+  router.read("GET /audits/:audit", show)
+  router.write("POST /audits/:audit/freeze", freeze_manifest)
+  router.read("GET /audits/:audit/manifest", download_manifest)
+}
 
-data AuditView is Json { id: Text, name: Text }
+data Listed is Json { id: Text, name: Text }
+data AuditList is Json { audits: List<Listed> }
+
+fn list(_: SignedIn<Text>, request: Request) -> AuditList {
+  database.read(request, state => {
+    AuditList {
+      audits: state.audits.all().map(row => Listed { id: row.key(), name: row.value().name }),
+    }
+  })
+}
+
+data FreezeView is Json { manifest_sha256: Text, by: Text, at: Moment }
+
+data AuditView {
+  id: Text,
+  name: Text,
+  batches: Int,
+  ballots: Int,
+  batches_without_scans: Int,
+  freeze: FreezeView?,
+}
+
+AuditView is Json { writes_null = true }
+
+fn view(state: State, id: Str) -> AuditView {
+  audit = state.audit(id)
+  manifest = state.manifest(id)
+  AuditView {
+    id,
+    name: audit.name,
+    batches: manifest.entries.size,
+    ballots: manifest.ballots(),
+    batches_without_scans: manifest.entries.count(entry => entry.scan_sha256 is none),
+    freeze: audit.freeze.map(it => FreezeView {
+      manifest_sha256: it.manifest_sha256,
+      by: it.by,
+      at: it.at,
+    }),
+  }
+}
 
 data NewAudit is Json { name: AuditName }
 
@@ -15,6 +62,36 @@ fn create(supervisor: Supervisor, request: Request, new: NewAudit) -> Response {
   database.write(request, supervisor.caller, (state, tx) => {
     id = tx.new_id()
     state.audits.insert(id, Audit { name: new.name })
-    Created(AuditView { id, name: new.name }).respond()
+    Created(view(state, id)).respond()
   })
+}
+
+fn show(_: SignedIn<Text>, request: Request, audit: Str) -> AuditView {
+  database.read(request, state => view(state, audit))
+}
+
+// The manifest is hashed inside the change, so no edit can slip in between that and the freeze.
+fn freeze_manifest(supervisor: Supervisor, request: Request, audit: Str) -> Response {
+  database.write(request, supervisor.caller, (state, tx) => {
+    open = state.audit(audit)
+    state.check_not_frozen(audit)
+    manifest = state.manifest(audit)
+    ballots = BallotCount.of(manifest.ballots())
+      else fail error.conflict("the manifest has no ballots to draw", code: "no_ballots")
+
+    record = Freeze { manifest_sha256: manifest.sha256(), ballots, by: caller_name(tx), at: tx.now }
+    state.audits.put(audit, Audit { ..open, freeze: record })
+    http.json_of(200, view(state, audit))
+  })
+}
+
+pub fn caller_name(tx: Tx) -> Text { error.found(tx.members.get(tx.user_id)).name }
+
+fn download_manifest(_: SignedIn<Text>, request: Request, audit: Str) -> Response {
+  csv = database.read(request, state => {
+    _ = state.freeze(audit)
+    state.manifest(audit).csv()
+  })
+
+  http.download("manifest.csv", csv.into_bytes())
 }

@@ -42,6 +42,7 @@ data NewBatch is Json { batch: BatchId, ballots: Ballots, box: BoxNumber }
 fn create(clerk: Clerk, request: Request, audit: Str, new: NewBatch) -> Response {
   database.write(request, clerk.caller, (state, _) => {
     _ = state.audit(audit)
+    state.check_not_frozen(audit)
     batch = Batch { ballots: new.ballots, box: new.box }
     if state.batches.has((audit, new.batch))
         or state.batches.has_conflict((audit, new.batch), batch) {
@@ -58,6 +59,7 @@ data Correction is Json { ballots: Ballots, box: BoxNumber }
 fn correct(clerk: Clerk, request: Request, audit: Str, batch: Str, new: Correction) -> Response {
   database.write(request, clerk.caller, (state, _) => {
     corrected = Batch { ..state.batch(audit, batch), ballots: new.ballots, box: new.box }
+    state.check_not_frozen(audit)
     state.batches.put((audit, batch), corrected)
     http.json_of(200, view(batch, corrected))
   })
@@ -66,6 +68,7 @@ fn correct(clerk: Clerk, request: Request, audit: Str, batch: Str, new: Correcti
 fn remove(clerk: Clerk, request: Request, audit: Str, batch: Str) -> Response {
   database.write(request, clerk.caller, (state, _) => {
     _ = state.batch(audit, batch)
+    state.check_not_frozen(audit)
     state.batches.remove((audit, batch))
     http.empty(204)
   })

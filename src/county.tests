@@ -50,3 +50,5 @@ pub fn hash_of(contents: Str) -> Text { codec.hex(sha256.sha256(contents)) }
 
 // Where the server keeps the scan that was uploaded with these contents.
 pub fn scan_file(contents: Str) -> Text { "data/scans/{hash_of(contents)}" }
+
+pub fn freeze(supervisor: TestClient, audit: Str) -> Reply { supervisor.post("{audit}/freeze", "") }

@@ -1,4 +1,7 @@
-// What a manifest says about each batch of ballots.
+// The manifest, which lists every batch that can be drawn. It's all that an observer needs to
+// repeat a draw, apart from the seed.
+import codec
+import sha256
 
 // With these limits, an audit has at most 10^12 ballots, which any JSON reader holds exactly.
 pub const max_batches = 100_000
@@ -20,3 +23,36 @@ pub type BatchId = Text
 
 // A batch may be empty, and is then never drawn.
 pub type Ballots = Int where 0 <= it <= max_batch_ballots
+
+// There's no box number here. Observers get the manifest, and only staff should know where the
+// paper is.
+pub data Entry { batch: Text, ballots: Ballots, scan_sha256: Text? = none }
+
+pub type Manifest { pub readonly entries: List<Entry> }
+
+// Lists the batches in the order of their ids' bytes, so "P10" comes before "P2".
+pub fn Manifest.of(entries: [Entry]) -> Manifest {
+  claim is_permutation(result.entries, entries)
+
+  Manifest { entries: entries.sorted_by(entry => entry.batch[..]) }
+}
+
+pub proof fn upload_order_is_ignored(a: [Entry], b: [Entry]) {
+  require is_permutation(a, b), a.all_distinct(entry => entry.batch)
+
+  claim Manifest.of(a).entries == Manifest.of(b).entries
+}
+
+pub fn Manifest.ballots(self) -> Int { @entries.sum(entry => entry.ballots) }
+
+// Frozen audits have published the hash of this text, so its format can never change.
+pub fn Manifest.csv(self) -> Text {
+  var csv: Text = "batch,ballots,scan_sha256\n"
+  for entry in @entries {
+    csv += "{entry.batch},{entry.ballots},{entry.scan_sha256 else ""}\n"
+  }
+
+  csv
+}
+
+pub fn Manifest.sha256(self) -> Text { codec.hex(sha256.sha256(@csv())) }

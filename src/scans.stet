@@ -5,7 +5,7 @@ import server/http { Request, Response }
 import server/verbs { Verbs }
 import ./access { Clerk }
 import ./scan_files { Scan, max_scan_bytes }
-import ./state { Batch, database }
+import ./state { Batch, State, database }
 
 pub fn add_routes(edit router: http.Router<Text>) {
   router.with(http.Options { max_body: max_scan_bytes }, group => {
@@ -24,12 +24,19 @@ fn upload(clerk: Clerk, request: Request, audit: Str, batch: Str, body: http.Bod
   scan = request.compute(() => Scan.of(body.bytes))
 
   // This is checked again in the change. Here it keeps a refused upload off the disk.
-  _ = database.state().batch(audit, batch)
+  _ = with_scan(database.state(), audit, batch, scan)
   scan_files.save(scan, body.bytes)
   database.write(request, clerk.caller, (state, _) => {
-    state.batches.put((audit, batch), Batch { ..state.batch(audit, batch), scan })
+    state.batches.put((audit, batch), with_scan(state, audit, batch, scan))
     http.json_of(200, Receipt { scan_sha256: scan.sha256, bytes: scan.size })
   })
+}
+
+// The same scan may be uploaded again even after the freeze, which mends a lost or damaged file.
+fn with_scan(state: State, audit: Str, id: Str, scan: Scan) -> Batch {
+  batch = state.batch(audit, id)
+  if batch.scan != scan { state.check_not_frozen(audit) }
+  Batch { ..batch, scan }
 }
 
 fn download(_: Clerk, request: Request, audit: Str, batch: Str) -> Response {

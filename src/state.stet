@@ -3,13 +3,18 @@ import error
 import server/saved_state { Tx }
 import server/store
 import ./access { Role }
-import ./manifest { Ballots, max_batches }
+import ./manifest { Ballots, Entry, Manifest, max_batches }
 import ./scan_files { Scan }
 
 pub type AuditName = Text where not it.is_blank() and it.char_count() <= 200
 
 // One election's or one contest's spot check.
-pub data Audit { name: AuditName }
+pub data Audit { name: AuditName, freeze: Freeze? = none }
+
+pub type BallotCount = Int where it >= 1
+
+// What the supervisor committed to. `by` is a name, so that it outlasts the account.
+pub data Freeze { manifest_sha256: Text, ballots: BallotCount, by: Text, at: Moment }
 
 pub type BoxNumber = Int where it >= 0
 
@@ -38,6 +43,29 @@ pub fn State.audit(self, id: Str) -> Audit { error.found(@audits.get(id)) }
 
 pub fn State.batch(self, audit: Str, id: Str) -> Batch { error.found(@batches.get((audit, id))) }
 
+pub fn State.is_frozen(self, audit: Str) -> Bool {
+  @audits.get(audit) is some(found) and found.freeze is not none
+}
+
+pub fn State.check_not_frozen(self, audit: Str) {
+  if @is_frozen(audit) {
+    fail error.conflict("the manifest is frozen", code: "frozen")
+  }
+}
+
+pub fn State.freeze(self, audit: Str) -> Freeze {
+  @audit(audit).freeze else fail error.conflict("the manifest isn't frozen yet", code: "not_frozen")
+}
+
+pub fn State.manifest(self, audit: Str) -> Manifest {
+  entries = @batches.all().under(audit).map(row => {
+    batch = row.value()
+    Entry { batch: row.key().1, ballots: batch.ballots, scan_sha256: batch.scan?.sha256 }
+  })
+
+  Manifest.of(entries)
+}
+
 pub State is saved_state.Stored {
   keeps_members = true
 
@@ -57,5 +85,21 @@ pub State is saved_state.Stored {
     })
 
     tx.guard_rule("a manifest's size is limited", within_limit, message: "The manifest is full.")
+
+    // This looks at the audit after the change, so the one that freezes it can't edit a batch
+    // either.
+    only_while_open = batches.all_changes(before.batches, ((audit, _), old_batch, new_batch) => {
+      old_batch == new_batch or not after.is_frozen(audit)
+    })
+
+    kept_only_while_open = tx.keeps_rule("a frozen manifest never changes", only_while_open)
+    proved require kept_only_while_open
+
+    freeze_is_final = audits.all_changes(before.audits, (_, old_audit, new_audit) => {
+      old_audit?.freeze is none or old_audit?.freeze == new_audit?.freeze
+    })
+
+    kept_freeze_is_final = tx.keeps_rule("a freeze is never undone or redone", freeze_is_final)
+    proved require kept_freeze_is_final
   }
 }

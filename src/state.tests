@@ -38,3 +38,33 @@ test "a manifest has at most 100,000 batches" {
   full.batches.put(("a", "last"), batch)
   expect not is_allowed(full, :clerk, state => state.batches.put(("a", "extra"), batch))
 }
+
+const freeze = Freeze { manifest_sha256: "ab", ballots: 10, by: "ann", at: Moment.epoch() }
+
+fn frozen_state() -> State {
+  var state = open_state()
+  state.audits.put("a", Audit { name: "May", freeze })
+  state
+}
+
+test "a frozen manifest never changes" {
+  frozen = frozen_state()
+  changed = each(
+    Batch { ..batch, ballots: 11 },
+    Batch { ..batch, box: 2 },
+    Batch { ..batch, scan: Scan.of("late") },
+  )
+
+  expect not is_allowed(frozen, :admin, state => state.batches.put(("a", "P1"), changed))
+  expect not is_allowed(frozen, :admin, state => state.batches.put(("a", "P2"), batch))
+  expect not is_allowed(frozen, :admin, state => state.batches.remove(("a", "P1")))
+  expect is_allowed(open_state(), :admin, state => state.batches.put(("a", "P1"), changed))
+}
+
+test "a freeze is never undone or redone" {
+  changed = each(none, Freeze { ..freeze, manifest_sha256: "cd" })
+  audit = Audit { name: "May", freeze: changed }
+  expect not is_allowed(frozen_state(), :admin, state => state.audits.put("a", audit))
+  expect not is_allowed(frozen_state(), :admin, state => state.audits.remove("a"))
+  expect is_allowed(open_state(), :admin, state => state.audits.put("a", audit))
+}
