@@ -1,6 +1,6 @@
 // Helpers for the scenes, which run the real server on a simulated network, disk and clock.
 import codec
-import json
+import json { Json }
 import sha256
 import server/scenarios { Reply, TestClient, anonymous, as_user }
 import ./main
@@ -52,3 +52,38 @@ pub fn hash_of(contents: Str) -> Text { codec.hex(sha256.sha256(contents)) }
 pub fn scan_file(contents: Str) -> Text { "data/scans/{hash_of(contents)}" }
 
 pub fn freeze(supervisor: TestClient, audit: Str) -> Reply { supervisor.post("{audit}/freeze", "") }
+
+pub fn put_seed(supervisor: TestClient, audit: Str, seed: Str) -> Reply {
+  supervisor.put("{audit}/seed", json.object().put("seed", seed).finish())
+}
+
+pub fn put_size(supervisor: TestClient, audit: Str, size: Int) -> Reply {
+  supervisor.put("{audit}/sample", json.object().put("size", size).finish())
+}
+
+pub const known_seed = "3546311556112163624615351222"
+
+// The audit in draw.tests, whose first draws are P3 P0 P2 P4 P2 P3 P3 P3 P3 P2. Its batches are
+// added in `order`. Each has the scan "sheet of ID", except P4, which has none.
+pub fn seeded_audit(supervisor: TestClient, order: [Int] = [0, 1, 2, 3, 4]) -> Text {
+  ballots = [200, 0, 64, 500, 112]
+  boxes = [10, 1, 9, 10, 2]
+  audit = new_audit(supervisor)
+  for i in order {
+    add_batch(supervisor, audit, "P{i}", ballots[i], box: boxes[i])
+    if i != 4 {
+      expect upload_scan(supervisor, audit, "P{i}", "sheet of P{i}").status() == 200
+    }
+  }
+
+  expect freeze(supervisor, audit).status() == 200
+  expect put_seed(supervisor, audit, known_seed).status() == 200
+  audit
+}
+
+data Drawn is Json { batch: Text }
+data Sample is Json { draws: List<Drawn> }
+
+pub fn drawn_batches(sample: Reply) -> Text {
+  json.decode<Sample>(sample.body).draws.map(draw => draw.batch).join(" ")
+}

@@ -13,6 +13,7 @@ import ./access { Role }
 import ./accounts
 import ./audits
 import ./batches
+import ./samples
 import ./scan_files
 import ./scans
 import ./state { database }
@@ -22,6 +23,7 @@ fn add_routes(edit router: http.Router<Text>) {
   audits.add_routes(edit router)
   batches.add_routes(edit router)
   scans.add_routes(edit router)
+  samples.add_routes(edit router)
   router.health("/healthz", () => true)
 }
 

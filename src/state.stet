@@ -3,18 +3,21 @@ import error
 import server/saved_state { Tx }
 import server/store
 import ./access { Role }
+import ./draw { Draw, Seed }
 import ./manifest { Ballots, Entry, Manifest, max_batches }
 import ./scan_files { Scan }
 
 pub type AuditName = Text where not it.is_blank() and it.char_count() <= 200
 
 // One election's or one contest's spot check.
-pub data Audit { name: AuditName, freeze: Freeze? = none }
+pub data Audit { name: AuditName, freeze: Freeze? = none, seeding: Seeding? = none }
 
 pub type BallotCount = Int where it >= 1
 
 // What the supervisor committed to. `by` is a name, so that it outlasts the account.
 pub data Freeze { manifest_sha256: Text, ballots: BallotCount, by: Text, at: Moment }
+
+pub data Seeding { seed: Seed, by: Text, at: Moment }
 
 pub type BoxNumber = Int where it >= 0
 
@@ -33,6 +36,9 @@ pub type State {
   pub audits: store.Table<Text, Audit> = store.Table(),
   // By audit and batch id.
   pub batches: store.Table<(Text, Text), Batch, store.InMemory, BatchIndexes> = store.Table(),
+  // By audit and the draw's number, from 1. They could be worked out again, but are kept as a
+  // record.
+  pub draws: store.Table<(Text, Int), Draw> = store.Table(),
 }
 
 pub State is store.Tables
@@ -57,6 +63,10 @@ pub fn State.freeze(self, audit: Str) -> Freeze {
   @audit(audit).freeze else fail error.conflict("the manifest isn't frozen yet", code: "not_frozen")
 }
 
+pub fn State.seeding(self, audit: Str) -> Seeding {
+  @audit(audit).seeding else fail error.conflict("no seed has been entered yet", code: "no_seed")
+}
+
 pub fn State.manifest(self, audit: Str) -> Manifest {
   entries = @batches.all().under(audit).map(row => {
     batch = row.value()
@@ -71,11 +81,13 @@ pub State is saved_state.Stored {
 
   fn rules(before: State, after: State, edit tx: Tx) {
     // A new table won't compile until it's listed here.
-    State { audits, batches } = after
+    State { audits, batches, draws } = after
 
     is_supervisor = tx.role >= Role.supervisor.rank()
     by_supervisor = audits.all_changes(before.audits, (_, _, _) => is_supervisor)
-    tx.guard_rule("only a supervisor changes an audit", by_supervisor)
+      and draws.all_changes(before.draws, (_, _, _) => is_supervisor)
+
+    tx.guard_rule("only a supervisor changes an audit or draws", by_supervisor)
 
     by_staff = batches.all_changes(before.batches, (_, _, _) => tx.role >= Role.clerk.rank())
     tx.guard_rule("only staff change a batch", by_staff)
@@ -101,5 +113,17 @@ pub State is saved_state.Stored {
 
     kept_freeze_is_final = tx.keeps_rule("a freeze is never undone or redone", freeze_is_final)
     proved require kept_freeze_is_final
+
+    seeded_once = audits.all_changes(before.audits, (id, old_audit, new_audit) => {
+      old_audit?.seeding == new_audit?.seeding
+        or (old_audit?.seeding is none and before.is_frozen(id))
+    })
+
+    kept_seeded_once = tx.keeps_rule("the seed is entered once, after the freeze", seeded_once)
+    proved require kept_seeded_once
+
+    draws_are_final = draws.all_old_rows(before.draws, _ => false)
+    kept_draws_are_final = tx.keeps_rule("a draw is never changed or removed", draws_are_final)
+    proved require kept_draws_are_final
   }
 }

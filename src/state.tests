@@ -68,3 +68,36 @@ test "a freeze is never undone or redone" {
   expect not is_allowed(frozen_state(), :admin, state => state.audits.remove("a"))
   expect is_allowed(open_state(), :admin, state => state.audits.put("a", audit))
 }
+
+const seeding = Seeding { seed: "123", by: "ann", at: Moment.epoch() }
+
+fn seeded_state() -> State {
+  var state = frozen_state()
+  state.audits.put("a", Audit { name: "May", freeze, seeding })
+  state
+}
+
+test "the seed is entered once, after the freeze" {
+  seeded = Audit { name: "May", freeze, seeding }
+  expect is_allowed(frozen_state(), :admin, state => state.audits.put("a", seeded))
+  expect not is_allowed(open_state(), :admin, state => state.audits.put("a", seeded))
+  reseeded = Audit { ..seeded, seeding: each(none, Seeding { ..seeding, seed: "456" }) }
+  expect not is_allowed(seeded_state(), :admin, state => state.audits.put("a", reseeded))
+}
+
+const first_draw = Draw { ballot: 4, batch: "P1" }
+
+test "only a supervisor draws" {
+  role = each(Role.all)
+  is_saved = is_allowed(seeded_state(), role, state => state.draws.put(("a", 1), first_draw))
+  expect is_saved == (role is :supervisor | :admin)
+}
+
+test "a draw is never changed or removed" {
+  var drawn = seeded_state()
+  drawn.draws.put(("a", 1), first_draw)
+  swapped = Draw { ..first_draw, batch: "P2" }
+  expect not is_allowed(drawn, :admin, state => state.draws.put(("a", 1), swapped))
+  expect not is_allowed(drawn, :admin, state => state.draws.remove(("a", 1)))
+  expect is_allowed(drawn, :admin, state => state.draws.put(("a", 2), first_draw))
+}

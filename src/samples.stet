@@ -1,0 +1,93 @@
+// The routes that enter the seed, and draw, enlarge and publish the sample.
+import error
+import json { Json }
+import server/http { Request, Response, SignedIn }
+import server/verbs { Verbs }
+import ./access { Supervisor }
+import ./audits { caller_name }
+import ./draw { SampleSize, Seed }
+import ./state { Audit, Seeding, State, database }
+
+pub fn add_routes(edit router: http.Router<Text>) {
+  router.write("PUT /audits/:audit/seed", enter_seed)
+  router.write("PUT /audits/:audit/sample", set_size)
+  router.read("GET /audits/:audit/sample", show)
+}
+
+data DrawView is Json { draw: Int, ballot: Int, batch: Text }
+
+// With the manifest, this is all that's needed to repeat the draw.
+data SampleView is Json {
+  manifest_sha256: Text,
+  ballots: Int,
+  seed: Text,
+  seed_entered_by: Text,
+  seed_entered_at: Moment,
+  method: Text,
+  draws: List<DrawView>,
+}
+
+const method = """
+  Number the ballots from 1, through the manifest's batches in the order listed. For draw i, from 1
+  up, read the SHA-256 of the text SEED,i as a big-endian number, take its remainder on division by
+  the number of ballots, and add 1. The batch that holds that ballot is drawn, even if it was before.
+  """.replace("\n", " ")
+
+fn view(state: State, audit: Str) -> SampleView {
+  freeze = state.freeze(audit)
+  seeding = state.seeding(audit)
+  SampleView {
+    manifest_sha256: freeze.manifest_sha256,
+    ballots: freeze.ballots,
+    seed: seeding.seed,
+    seed_entered_by: seeding.by,
+    seed_entered_at: seeding.at,
+    method,
+    draws: state.draws.all().under(audit).map(row => {
+      DrawView { draw: row.key().1, ballot: row.value().ballot, batch: row.value().batch }
+    }),
+  }
+}
+
+data NewSeed is Json { seed: Seed }
+
+fn enter_seed(supervisor: Supervisor, request: Request, audit: Str, new: NewSeed) -> Response {
+  database.write(request, supervisor.caller, (state, tx) => {
+    _ = state.freeze(audit)
+    frozen = state.audit(audit)
+    if frozen.seeding is some(seeding) {
+      if seeding.seed != new.seed {
+        fail error.conflict("another seed has already been entered", code: "seed_is_final")
+      }
+    } else {
+      seeding = Seeding { seed: new.seed, by: caller_name(tx), at: tx.now }
+      state.audits.put(audit, Audit { ..frozen, seeding })
+    }
+
+    http.json_of(200, view(state, audit))
+  })
+}
+
+// This is the whole sample's size, and not how much to add, so a repeated request adds nothing.
+data NewSize is Json { size: SampleSize }
+
+fn set_size(supervisor: Supervisor, request: Request, audit: Str, new: NewSize) -> Response {
+  database.write(request, supervisor.caller, (state, _) => {
+    seed = state.seeding(audit).seed
+    drawn = state.draws.count_under(audit)
+    if new.size < drawn {
+      fail error.conflict(
+        "the sample has {drawn} draws, and can't shrink",
+        code: "sample_is_larger",
+      )
+    }
+
+    draws = draw.sample(state.manifest(audit), seed, new.size)
+    for i in drawn..new.size { state.draws.insert((audit, i + 1), draws[i]) }
+    http.json_of(200, view(state, audit))
+  })
+}
+
+fn show(_: SignedIn<Text>, request: Request, audit: Str) -> SampleView {
+  database.read(request, state => view(state, audit))
+}
