@@ -13,6 +13,7 @@ import ./access { Role }
 import ./accounts
 import ./audits
 import ./batches
+import ./reports
 import ./samples
 import ./scan_files
 import ./scans
@@ -24,6 +25,7 @@ fn add_routes(edit router: http.Router<Text>) {
   batches.add_routes(edit router)
   scans.add_routes(edit router)
   samples.add_routes(edit router)
+  reports.add_routes(edit router)
   router.health("/healthz", () => true)
 }
 

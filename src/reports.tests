@@ -1,0 +1,71 @@
+import server/scenarios { Reply, remove_file, write_file }
+import ./county {
+  admin, drawn_batches, hash_of, put_size, scan_file, seeded_audit, upload_scan, with_server,
+}
+
+with scenarios
+
+fn describe(selections: [Selection]) -> Text {
+  selections.map(it => "{it.batch} {it.draws} {it.scan.name}").join(", ")
+}
+
+fn selections_in(reply: Reply) -> Text {
+  describe(json.decode<SelectionList>(reply.body).selections)
+}
+
+fn boxes_in(reply: Reply) -> List<Text> {
+  json.decode<RetrievalList>(reply.body).boxes.map(it => "{it.box}: {describe(it.batches)}")
+}
+
+test "each selected batch is listed once, with its draws and no box" {
+  with_server(() => {
+    ada = admin()
+    audit = seeded_audit(ada)
+    expect ada.get("{audit}/selections").body == `{"size":0,"selections":[]}`
+    expect put_size(ada, audit, 6).status() == 200
+    reply = ada.get("{audit}/selections")
+    expect selections_in(reply)
+      == "P3 [1, 6] intact, P0 [2] intact, P2 [3, 5] intact, P4 [4] missing"
+    expect reply.int_at("size") == 6 and reply.int_at("selections.0.ballots") == 500
+    expect reply.text_at("selections.0.scan_sha256") == hash_of("sheet of P3")
+    expect not reply.contains("box")
+    expect ada.get("/audits/nothing/selections").status() == 404
+  })
+}
+
+test "the retrieval list goes by box number, and can leave out what has been fetched" {
+  with_server(() => {
+    ada = admin()
+    audit = seeded_audit(ada)
+    expect put_size(ada, audit, 6).status() == 200
+    expect boxes_in(ada.get("{audit}/retrieval-list"))
+      == ["2: P4 [4] missing", "9: P2 [3, 5] intact", "10: P0 [2] intact, P3 [1, 6] intact"]
+
+    expect boxes_in(ada.get("{audit}/retrieval-list?after_draw=2"))
+      == ["2: P4 [4] missing", "9: P2 [3, 5] intact"]
+
+    expect boxes_in(ada.get("{audit}/retrieval-list?after_draw=4")).is_empty()
+  })
+}
+
+test "a scan that's lost or damaged, before the draw or after, is reported and never swapped" {
+  is_before = each(true, false)
+  with_server(() => {
+    ada = admin()
+    audit = seeded_audit(ada)
+    if not is_before { expect put_size(ada, audit, 3).status() == 200 }
+    remove_file(scan_file("sheet of P3"))
+    write_file(scan_file("sheet of P0"), "sheet of P9")
+
+    expect drawn_batches(put_size(ada, audit, 4)) == "P3 P0 P2 P4"
+    expect selections_in(ada.get("{audit}/selections"))
+      == "P3 [1] missing, P0 [2] damaged, P2 [3] intact, P4 [4] missing"
+
+    expect boxes_in(ada.get("{audit}/retrieval-list"))
+      == ["2: P4 [4] missing", "9: P2 [3] intact", "10: P0 [2] damaged, P3 [1] missing"]
+
+    expect upload_scan(ada, audit, "P0", "sheet of P0").status() == 200
+    expect selections_in(ada.get("{audit}/selections"))
+      == "P3 [1] missing, P0 [2] intact, P2 [3] intact, P4 [4] missing"
+  })
+}
