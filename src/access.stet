@@ -2,6 +2,7 @@
 import json { Json }
 import server/http
 import server/verbs
+import ./state { State }
 
 // Each role includes the ones before it. A member's saved role is the position in this list, so
 // changing the order would change what existing accounts may do.
@@ -17,3 +18,13 @@ pub fn Role.of_rank(rank: Int) -> Role {
 pub type Clerk = verbs.HasRole<Text, 1>
 pub type Supervisor = verbs.HasRole<Text, 2>
 pub type Admin = http.Staff<Text>  // main sets `staff_role` to the admin's.
+
+// An observer sees only the scans that this audit's sample has selected.
+pub fn may_see_scan(state: State, rank: Int, audit: Text, batch: Text) -> Bool {
+  claim result
+    == (rank >= Role.clerk.rank() or any number: Int {
+      state.draws.row((audit, number)) is some(draw) and draw.batch == batch
+    })
+
+  rank >= Role.clerk.rank() or state.draws.count_by(it => it.batch, (audit, batch)) > 0
+}

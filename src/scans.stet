@@ -1,7 +1,7 @@
 // The routes that upload and download a batch's scan.
 import error
 import json { Json }
-import server/http { Request, Response }
+import server/http { Request, Response, SignedIn }
 import server/verbs { Verbs }
 import ./access { Clerk }
 import ./scan_files { Scan, max_scan_bytes }
@@ -39,8 +39,15 @@ fn with_scan(state: State, audit: Str, id: Str, scan: Scan) -> Batch {
   Batch { ..batch, scan }
 }
 
-fn download(_: Clerk, request: Request, audit: Str, batch: Str) -> Response {
-  scan = database.state().batch(audit, batch).scan
+fn download(caller: SignedIn<Text>, request: Request, audit: Str, batch: Str) -> Response {
+  scan = database.read(request, state => {
+    if not access.may_see_scan(state, caller.role, audit, batch) {
+      fail error.new(403, "this batch hasn't been selected", code: "not_selected")
+    }
+
+    state.batch(audit, batch).scan
+  })
+
   match take scan_files.read(request, scan) {
     :intact(contents) => http.download("{batch}{extension(contents)}", contents)
     :missing => fail error.new(404, "this batch's scan is missing", code: "scan_missing")

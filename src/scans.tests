@@ -1,6 +1,9 @@
 import tasks
 import server/scenarios { count_files_containing, power_loss, remove_file, start, write_file }
-import ./county { add_batch, admin, hash_of, new_audit, scan_file, upload_scan, with_server }
+import ./county {
+  add_batch, admin, hash_of, hire, new_audit, put_size, scan_file, seeded_audit, upload_scan,
+  with_server,
+}
 
 with scenarios
 
@@ -71,5 +74,27 @@ test "whatever fails, an acknowledged scan is kept, and no batch names a file th
         expect ada.get("{audit}/batches/P{i}/scan").body == "sheet {i}"
       }
     }
+  })
+}
+
+test "an observer gets a scan once it's selected, and only in that audit" {
+  with_server(() => {
+    ada = admin()
+    olga = hire("olga", "observer")
+    audit = seeded_audit(ada)
+    other_audit = seeded_audit(ada)
+    expect olga.get("{audit}/batches/P3/scan").status() == 403
+
+    expect put_size(ada, audit, 1).status() == 200
+    expect olga.get("{audit}/batches/P3/scan").body == "sheet of P3"
+    expect olga.get("{other_audit}/batches/P3/scan").status() == 403
+    for id in ["P0", "P4", "unknown"] {
+      expect olga.get("{audit}/batches/{id}/scan").text_at("error") == "not_selected"
+    }
+
+    expect hire("cleo", "clerk").get("{audit}/batches/P0/scan").body == "sheet of P0"
+    expect put_size(ada, audit, 4).status() == 200
+    expect olga.get("{audit}/batches/P0/scan").body == "sheet of P0"
+    expect olga.get("{audit}/batches/P4/scan").text_at("error") == "scan_missing"
   })
 }

@@ -32,13 +32,19 @@ pub BatchIndexes is store.Indexes<(Text, Text), Batch> {
   }
 }
 
+pub data DrawIndexes { batch: store.Index<(Text, Text)> }
+
+pub DrawIndexes is store.Indexes<(Text, Int), Draw> {
+  fn add_keys(edit self, key: (Text, Int), draw: Draw) { @batch.add((key.0, draw.batch)) }
+}
+
 pub type State {
   pub audits: store.Table<Text, Audit> = store.Table(),
   // By audit and batch id.
   pub batches: store.Table<(Text, Text), Batch, store.InMemory, BatchIndexes> = store.Table(),
   // By audit and the draw's number, from 1. They could be worked out again, but are kept as a
   // record.
-  pub draws: store.Table<(Text, Int), Draw> = store.Table(),
+  pub draws: store.Table<(Text, Int), Draw, store.InMemory, DrawIndexes> = store.Table(),
 }
 
 pub State is store.Tables
