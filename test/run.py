@@ -1,8 +1,73 @@
 #!/usr/bin/env python3
-"""A short check of the built server, with real sockets and files."""
-from support.server import ADMIN, Server, log_in
+"""Takes an audit from start to finish on the built server, with real sockets and files."""
+import os
+import random
+from concurrent.futures import ThreadPoolExecutor
+
+from support.observer import check_sample, sha256
+from support.server import ADMIN, Client, Server, hire, log_in
+
+rng = random.Random(1)
+batches = [
+    {"batch": f"{rng.choice('Pp')}{i}", "ballots": rng.randrange(900), "box": rng.randrange(1, 13)}
+    for i in range(60)
+]
+scans = {batch["batch"]: rng.randbytes(20_000) for batch in batches}
+
+
+def upload(token, audit, share):
+    clerk = Client(token)
+    for batch in share:
+        clerk.call("POST", f"{audit}/batches", batch, 201)
+        clerk.call("PUT", f"{audit}/batches/{batch['batch']}/scan", scans[batch["batch"]])
+
+
+def seeded_audit(supervisor, clerk):
+    """Four clerks upload the batches at once, in a new order each time."""
+    audit = "/audits/" + supervisor.call("POST", "/audits", {"name": "May primary"}, 201)["id"]
+    order = rng.sample(batches, len(batches))
+    with ThreadPoolExecutor() as pool:
+        list(pool.map(lambda i: upload(clerk.token, audit, order[i::4]), range(4)))
+    supervisor.call("POST", f"{audit}/freeze")
+    supervisor.call("PUT", f"{audit}/seed", {"seed": "61542316425361425361"})
+    return audit
+
+
+with Server():
+    admin = log_in(ADMIN)
+    supervisor, clerk, observer = (hire(admin, role) for role in ("supervisor", "clerk", "observer"))
+    audit, twin = seeded_audit(supervisor, clerk), seeded_audit(supervisor, clerk)
+    supervisor.call("PUT", f"{audit}/sample", {"size": 8})
+    supervisor.call("PUT", f"{twin}/sample", {"size": 30})
+    first_round, manifest = check_sample(observer, audit)
+
+# The server has been killed. Before it starts again, one selected scan is lost and another altered.
+lost, altered = list(dict.fromkeys(draw["batch"] for draw in first_round))[:2]
+os.remove(f"data/scans/{sha256(scans[lost])}")
+with open(f"data/scans/{sha256(scans[altered])}", "wb") as file:
+    file.write(scans[altered][::-1])
 
 with Server() as server:
-    log_in(ADMIN).call("POST", "/audits", {"name": "May primary"}, 201)
+    supervisor, clerk, observer = (Client(person.token) for person in (supervisor, clerk, observer))
+    supervisor.call("PUT", f"{audit}/sample", {"size": 30})
+    draws, _ = check_sample(observer, audit)
+    assert draws[:8] == first_round
+    assert (draws, manifest) == check_sample(observer, twin)
+
+    selected = {draw["batch"] for draw in draws}
+    expected = {**dict.fromkeys(selected, "intact"), lost: "missing", altered: "damaged"}
+    selections = observer.call("GET", f"{audit}/selections")["selections"]
+    assert {it["batch"]: it["scan"] for it in selections} == expected
+
+    for batch, scan in scans.items():
+        status = {"intact": 200, "missing": 404, "damaged": 409, None: 403}[expected.get(batch)]
+        reply = observer.call("GET", f"{audit}/batches/{batch}/scan", status=status)
+        assert (reply == scan) == (status == 200)
+        assert manifest[batch]["scan_sha256"] == sha256(scan)
+
+    boxes = clerk.call("GET", f"{audit}/retrieval-list")["boxes"]
+    listed = [(box["box"], it["batch"]) for box in boxes for it in box["batches"]]
+    assert listed == sorted((it["box"], it["batch"]) for it in batches if it["batch"] in selected)
+
     server.process.terminate()
     assert server.process.wait(10) == 0

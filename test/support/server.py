@@ -43,3 +43,9 @@ class Client:
 
 def log_in(login):
     return Client(Client().call("POST", "/login", login)["token"])
+
+
+def hire(admin, role):
+    login = {"name": f"first-{role}", "password": "another long password"}
+    admin.call("POST", "/accounts", {**login, "role": role}, 201)
+    return log_in(login)
