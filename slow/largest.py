@@ -1,0 +1,68 @@
+#!/usr/bin/env python3
+"""Sends the largest audit that the limits allow through each route of the built server.
+
+It takes over a minute. Run it in an empty folder, with PROGRAM and a free PORT set.
+"""
+import sys
+import time
+from concurrent.futures import ProcessPoolExecutor
+from contextlib import contextmanager
+from pathlib import Path
+
+sys.path.insert(0, str(Path(__file__).resolve().parent.parent / "test"))
+from support.observer import check_sample
+from support.server import ADMIN, Client, Server, hire, log_in
+
+BATCHES, BALLOTS, DRAWS, CLERKS = 100_000, 10_000_000, 10_000, 8
+
+
+@contextmanager
+def timed(what):
+    start = time.monotonic()
+    yield
+    print(f"{what}: {time.monotonic() - start:.2f} s", flush=True)
+
+
+def batch_id(i):
+    return f"{i:064}"
+
+
+def upload(token, audit, first):
+    clerk = Client(token)
+    for i in range(first, BATCHES, CLERKS):
+        batch = {"batch": batch_id(i), "ballots": BALLOTS, "box": i // 10}
+        clerk.call("POST", f"{audit}/batches", batch, 201)
+        clerk.call("PUT", f"{audit}/batches/{batch_id(i)}/scan", b"sheet %d" % i)
+
+
+if __name__ == "__main__":
+    with Server():
+        admin = log_in(ADMIN)
+        audit = "/audits/" + admin.call("POST", "/audits", {"name": "x" * 200}, 201)["id"]
+        with timed("upload"), ProcessPoolExecutor(CLERKS) as pool:
+            list(pool.map(upload, [admin.token] * CLERKS, [audit] * CLERKS, range(CLERKS)))
+
+        admin = Client(admin.token)
+        admin.call("POST", f"{audit}/batches", {"batch": "extra", "ballots": 1, "box": 1}, 409)
+        with timed("freeze"):
+            assert admin.call("POST", f"{audit}/freeze")["ballots"] == BATCHES * BALLOTS
+        admin.call("PUT", f"{audit}/seed", {"seed": "6" * 100})
+        with timed("draw"):
+            admin.call("PUT", f"{audit}/sample", {"size": DRAWS})
+
+    with timed("restart and the rest"), Server():
+        admin = Client(admin.token)
+        observer = hire(admin, "observer")
+        assert observer.call("GET", audit)["batches"] == BATCHES
+        assert len(admin.call("GET", f"{audit}/batches?limit=1000")["batches"]) == 1000
+        with timed("repeat the draw"):
+            draws, _ = check_sample(observer, audit)
+        assert len(draws) == DRAWS
+
+        expected = {(draw["batch"], "intact") for draw in draws}
+        with timed("selections"):
+            selections = observer.call("GET", f"{audit}/selections")["selections"]
+        assert {(it["batch"], it["scan"]) for it in selections} == expected
+        with timed("retrieval list"):
+            boxes = admin.call("GET", f"{audit}/retrieval-list")["boxes"]
+        assert {(it["batch"], it["scan"]) for box in boxes for it in box["batches"]} == expected
