@@ -16,7 +16,21 @@
 3. Enlarging a sample keeps every earlier selection.
 4. A selected batch whose scan is missing or damaged is reported as such, and is never swapped for
    another. Nobody is handed a damaged scan as if it were good.
-5. Nobody can steer the draw: a frozen manifest never changes, and the seed is entered once, after
-   the freeze.
+5. Nobody can steer the draw once the dice are rolled: a frozen manifest never changes, and the seed
+   is entered once, after the freeze.
 6. Only staff change the manifest, and only a supervisor freezes it, enters the seed or draws.
    Observers change nothing, and see neither box numbers nor scans that weren't selected.
+
+## Other rules
+- A batch's id is 1 to 64 ASCII letters, digits, `-`, `_` or `.`, starting with a letter or digit. Two
+  ids in an audit can't differ only in case.
+- A box number is a whole number from 0 up. It isn't in the manifest, but is frozen with it.
+- A batch may have no ballots, but a manifest with none at all can't be frozen.
+- A scan may be in any format, but not empty. Before the freeze, a new upload replaces it. After
+  that only the very same file is accepted, which mends a lost or damaged copy.
+- No scan's file is ever deleted. An upload is refused if it would leave under 200 MiB of the disk.
+- A seed's leading zeros count. Entering the same seed again changes nothing.
+- An audit is never renamed or deleted. After a mistake in a frozen manifest or a seed, start a new
+  one. Observers can still see the first.
+- The admin comes from the server's settings, and can't make another. Removing an account leaves
+  what it entered.
