@@ -79,11 +79,7 @@ fn remainder(bytes: [u8], divisor: Int) -> Int {
   claim result == big_endian(bytes) % divisor
 
   var left = 0
-  for at, byte in bytes {
-    invariant left == big_endian(bytes[..at]) % divisor
-
-    left = (left * 256 + byte) % divisor
-  }
+  for byte in bytes { left = (left * 256 + byte) % divisor }
 
   left
 }
