@@ -1,7 +1,7 @@
 #!/usr/bin/env python3
 """Sends the largest audit that the limits allow through each route of the built server.
 
-It takes over a minute. Run it in an empty folder, with PROGRAM and a free PORT set.
+It can take over a minute. Run it in an empty folder, with PROGRAM and a free PORT set.
 """
 import sys
 import time
