@@ -28,9 +28,22 @@ pub type Ballots = Int where 0 <= it <= max_batch_ballots
 // paper is.
 pub data Entry { batch: Text, ballots: Ballots, scan_sha256: Text? = none }
 
-pub type Manifest { pub readonly entries: List<Entry> }
+// The order of two ids, as README.md gives it to observers: at the first byte where they differ the
+// smaller comes first, and an id comes before any longer one that starts with it.
+spec fn is_in_byte_order(a: [u8], b: [u8]) -> Bool {
+  claim result == not b.less(a)
 
-// Lists the batches in the order of their ids' bytes, so "P10" comes before "P2".
+  if a.size == 0 { return true }
+  if b.size == 0 { return false }
+  if a[0] == b[0] { is_in_byte_order(a[1..], b[1..]) } else { a[0] < b[0] }
+}
+
+pub type Manifest { pub readonly entries: List<Entry> }
+  // This order decides every draw, so it can never change. "P10" comes before "P2".
+  claim every j, later in @entries {
+    every i in 0..j { is_in_byte_order(@entries[i].batch.bytes, later.batch.bytes) }
+  }
+
 pub fn Manifest.of(entries: [Entry]) -> Manifest {
   claim is_permutation(result.entries, entries)
 
