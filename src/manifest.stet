@@ -46,6 +46,9 @@ pub type Manifest { pub readonly entries: List<Entry> }
 
 pub fn Manifest.of(entries: [Entry]) -> Manifest {
   claim is_permutation(result.entries, entries)
+  claim if entries.all_distinct(entry => entry.batch) {
+    result.entries.all_distinct(entry => entry.batch)
+  }
 
   Manifest { entries: entries.sorted_by(entry => entry.batch[..]) }
 }

@@ -74,10 +74,27 @@ pub fn State.seeding(self, audit: Str) -> Seeding {
 }
 
 pub fn State.manifest(self, audit: Str) -> Manifest {
-  entries = @batches.all().under(audit).map(row => {
-    batch = row.value()
-    Entry { batch: row.key().1, ballots: batch.ballots, scan_sha256: batch.scan?.sha256 }
+  // It lists just this audit's batches, each once, with its own size and its own scan's hash.
+  claim every entry in result.entries {
+    @batches.row((audit, entry.batch)) is some(batch)
+      and entry.ballots == batch.ballots
+      and entry.scan_sha256 == batch.scan?.sha256
+  }
+
+  claim every id: Text {
+    if @batches.row((audit, id)) is not none {
+      any entry in result.entries { entry.batch == id }
+    }
+  }
+
+  claim result.entries.all_distinct(entry => entry.batch)
+
+  rows = @batches.all().under(audit).to_list()
+  entries = rows.map((((_, id), batch)) => {
+    Entry { batch: id, ballots: batch.ballots, scan_sha256: batch.scan?.sha256 }
   })
+
+  prove entries.all_distinct(entry => entry.batch)
 
   Manifest.of(entries)
 }
@@ -119,6 +136,17 @@ pub State is saved_state.Stored {
 
     kept_freeze_is_final = tx.keeps_rule("a freeze is never undone or redone", freeze_is_final)
     proved require kept_freeze_is_final
+
+    publishes_its_batches = audits.all_changes(before.audits, (id, old_audit, new_audit) => {
+      freeze = new_audit?.freeze else return true
+      if old_audit?.freeze == freeze { return true }
+      frozen = after.manifest(id)
+      freeze.manifest_sha256 == frozen.sha256() and freeze.ballots == frozen.ballots()
+    })
+
+    kept_publishes_its_batches =
+      tx.keeps_rule("a freeze has its own batches' hash and total", publishes_its_batches)
+    proved require kept_publishes_its_batches
 
     seeded_once = audits.all_changes(before.audits, (id, old_audit, new_audit) => {
       old_audit?.seeding == new_audit?.seeding

@@ -39,7 +39,13 @@ test "a manifest has at most 100,000 batches" {
   expect not is_allowed(full, :clerk, state => state.batches.put(("a", "extra"), batch))
 }
 
-const freeze = Freeze { manifest_sha256: "ab", ballots: 10, by: "ann", at: Moment.epoch() }
+const freeze = Freeze {
+  // The SHA-256 of "batch,ballots,scan_sha256\nP1,10,\n".
+  manifest_sha256: "a9dd83e13b44ea5a6e9cbf5b28f71ffba676692a6f5a769a57577ecebbe91765",
+  ballots: 10,
+  by: "ann",
+  at: Moment.epoch(),
+}
 
 fn frozen_state() -> State {
   var state = open_state()
@@ -62,11 +68,31 @@ test "a frozen manifest never changes" {
 }
 
 test "a freeze is never undone or redone" {
-  changed = each(none, Freeze { ..freeze, manifest_sha256: "cd" })
+  changed = each(none, Freeze { ..freeze, by: "bo" })
   audit = Audit { name: "May", freeze: changed }
   expect not is_allowed(frozen_state(), :admin, state => state.audits.put("a", audit))
   expect not is_allowed(frozen_state(), :admin, state => state.audits.remove("a"))
   expect is_allowed(open_state(), :admin, state => state.audits.put("a", audit))
+}
+
+test "a freeze has its own batches' hash and total" {
+  wrong = each(Freeze { ..freeze, manifest_sha256: "cd" }, Freeze { ..freeze, ballots: 11 })
+  audit = Audit { name: "May", freeze: wrong }
+  expect not is_allowed(open_state(), :admin, state => state.audits.put("a", audit))
+}
+
+test "a freeze covers all of its audit's batches as they are, and no others" {
+  frozen = Audit { name: "May", freeze }
+  (key, row, is_covered) = each(
+    (("a", "P1"), Batch { ..batch, scan: Scan.of("sheet") }, false),
+    (("a", "P2"), Batch { ..batch, ballots: 0 }, false),
+    (("a", "P1"), Batch { ..batch, box: 2 }, true),
+    (("ab", "P2"), batch, true),
+  )
+
+  var open = open_state()
+  open.batches.put(key, row)
+  expect is_allowed(open, :admin, state => state.audits.put("a", frozen)) == is_covered
 }
 
 const seeding = Seeding { seed: "123", by: "ann", at: Moment.epoch() }
