@@ -73,19 +73,52 @@ data NewSize is Json { size: SampleSize }
 
 fn set_size(supervisor: Supervisor, request: Request, audit: Str, new: NewSize) -> Response {
   database.write(request, supervisor.caller, (state, _) => {
-    seed = state.seeding(audit).seed
-    drawn = state.draws.count_under(audit)
-    if new.size < drawn {
-      fail error.conflict(
-        "the sample has {drawn} draws, and can't shrink",
-        code: "sample_is_larger",
-      )
-    }
-
-    draws = draw.sample(state.manifest(audit), seed, new.size)
-    for i in drawn..new.size { state.draws.insert((audit, i + 1), draws[i]) }
+    enlarge(edit state, audit, new.size)
     http.json_of(200, view(state, audit))
   })
+}
+
+fn enlarge(edit state: State, audit: Text, size: SampleSize) {
+  // It's refused only before the freeze and the seed, or if the sample would shrink.
+  spec had = (old state).draws.count_in(:under(audit))
+  spec found = (old state).audits.row(audit)
+  claim succeeds == (found?.freeze is not none and found?.seeding is not none and size >= had)
+  claim if succeeds { state.has_repeatable_draws(audit, size) }
+
+  // It adds the draws after those that were there, and touches no other.
+  claim if succeeds {
+    every id: Text {
+      every number: Int {
+        if id == audit and had < number <= size {
+          (old state).draws.row((id, number)) is none and state.draws.row((id, number)) is not none
+        } else {
+          state.draws.row((id, number)) == (old state).draws.row((id, number))
+        }
+      }
+    }
+  }
+
+  seed = state.seeding(audit).seed
+  _ = state.freeze(audit)
+  drawn = state.draws.count_under(audit)
+  if size < drawn {
+    fail error.conflict("the sample has {drawn} draws, and can't shrink", code: "sample_is_larger")
+  }
+
+  draws = draw.sample(state.manifest(audit), seed, size)
+
+  // If a new release ever changed the method, this keeps it from mixing two methods in one sample.
+  for i in 0..drawn {
+    invariant every j in 0..i { state.draws.row((audit, j + 1)) == draws[j] }
+
+    if state.draws.get((audit, i + 1)) != draws[i] { panic("a saved draw can be repeated") }
+  }
+
+  for i in drawn..size {
+    invariant every j in 0..i { state.draws.row((audit, j + 1)) == draws[j] }
+
+    state.draws.insert((audit, i + 1), draws[i])
+  }
 }
 
 fn show(_: SignedIn<Text>, request: Request, audit: Str) -> SampleView {

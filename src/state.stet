@@ -3,7 +3,7 @@ import error
 import server/saved_state { Tx }
 import server/store
 import ./access { Role }
-import ./draw { Draw, Seed }
+import ./draw { Draw, SampleSize, Seed, max_draws }
 import ./manifest { Ballots, Entry, Manifest, max_batches }
 import ./scan_files { Scan }
 
@@ -37,6 +37,8 @@ pub data DrawIndexes { batch: store.Index<(Text, Text)> }
 pub DrawIndexes is store.Indexes<(Text, Int), Draw> {
   fn add_keys(edit self, key: (Text, Int), draw: Draw) { @batch.add((key.0, draw.batch)) }
 }
+
+type Batches = store.Table<(Text, Text), Batch, store.InMemory, BatchIndexes>
 
 pub type State {
   pub audits: store.Table<Text, Audit> = store.Table(),
@@ -73,23 +75,26 @@ pub fn State.seeding(self, audit: Str) -> Seeding {
   @audit(audit).seeding else fail error.conflict("no seed has been entered yet", code: "no_seed")
 }
 
-pub fn State.manifest(self, audit: Str) -> Manifest {
+pub fn State.manifest(self, audit: Str) -> Manifest { manifest_in(@batches, audit) }
+
+// This takes just the one table, so that a proof knows that editing another leaves it as it was.
+fn manifest_in(batches: Batches, audit: Str) -> Manifest {
   // It lists just this audit's batches, each once, with its own size and its own scan's hash.
   claim every entry in result.entries {
-    @batches.row((audit, entry.batch)) is some(batch)
+    batches.row((audit, entry.batch)) is some(batch)
       and entry.ballots == batch.ballots
       and entry.scan_sha256 == batch.scan?.sha256
   }
 
   claim every id: Text {
-    if @batches.row((audit, id)) is not none {
+    if batches.row((audit, id)) is not none {
       any entry in result.entries { entry.batch == id }
     }
   }
 
   claim result.entries.all_distinct(entry => entry.batch)
 
-  rows = @batches.all().under(audit).to_list()
+  rows = batches.all().under(audit).to_list()
   entries = rows.map((((_, id), batch)) => {
     Entry { batch: id, ballots: batch.ballots, scan_sha256: batch.scan?.sha256 }
   })
@@ -97,6 +102,19 @@ pub fn State.manifest(self, audit: Str) -> Manifest {
   prove entries.all_distinct(entry => entry.batch)
 
   Manifest.of(entries)
+}
+
+// Whether the audit is frozen and seeded, and its first `count` saved draws are the ones that its
+// own manifest and seed give.
+pub fn State.has_repeatable_draws(self, audit: Str, count: Int) -> Bool {
+  found = @audits.get(audit) else return false
+  seeding = found.seeding else return false
+  size = SampleSize.of(count) else return false
+  frozen = @manifest(audit)
+  if found.freeze is none or frozen.ballots() == 0 { return false }
+
+  repeated = draw.sample(frozen, seeding.seed, size)
+  every i, draw in repeated { @draws.get((audit, i + 1)) == draw }
 }
 
 pub State is saved_state.Stored {
@@ -159,5 +177,16 @@ pub State is saved_state.Stored {
     draws_are_final = draws.all_old_rows(before.draws, _ => false)
     kept_draws_are_final = tx.keeps_rule("a draw is never changed or removed", draws_are_final)
     proved require kept_draws_are_final
+
+    // Repeating a draw takes the whole manifest, so it's done once, at the last of the new rows.
+    are_repeatable = draws.all_changes(before.draws, ((audit, number), _, _) => {
+      if number < 1 or number > max_draws { return false }
+      next = (audit, number + 1)
+      (draws.has(next) and not before.draws.has(next)) or after.has_repeatable_draws(audit, number)
+    })
+
+    kept_are_repeatable =
+      tx.keeps_rule("the saved draws are those of the frozen manifest and the seed", are_repeatable)
+    proved require kept_are_repeatable
   }
 }

@@ -1,11 +1,16 @@
 // These tests break each rule in `State.rules` on purpose. The routes never do, so nothing else
 // would notice if a rule were weakened or removed.
 
-fn is_allowed(before: State, role: Role, make_edit: fn(edit State)) -> Bool {
+// Returns the name of the first rule that the edit breaks.
+fn broken_rule(before: State, role: Role, make_edit: fn(edit State)) -> Text? {
   var after = copy before, tx = saved_state.fake_tx("ann", Moment.epoch(), role.rank())
   make_edit(edit after)
   saved_state.run_rules(before, after, edit tx)
-  tx.broken_rule is none
+  tx.broken_rule.map(rule => "{rule.text()}")
+}
+
+fn is_allowed(before: State, role: Role, make_edit: fn(edit State)) -> Bool {
+  broken_rule(before, role, make_edit) is none
 }
 
 const batch = Batch { ballots: 10, box: 1 }
@@ -111,7 +116,10 @@ test "the seed is entered once, after the freeze" {
   expect not is_allowed(seeded_state(), :admin, state => state.audits.put("a", reseeded))
 }
 
-const first_draw = Draw { ballot: 4, batch: "P1" }
+// These ballots were worked out in Python, from the method in README.md.
+const first_draw = Draw { ballot: 10, batch: "P1" }
+const second_draw = Draw { ballot: 4, batch: "P1" }
+const third_draw = Draw { ballot: 4, batch: "P1" }
 
 test "only a supervisor draws" {
   role = each(Role.all)
@@ -123,7 +131,47 @@ test "a draw is never changed or removed" {
   var drawn = seeded_state()
   drawn.draws.put(("a", 1), first_draw)
   swapped = Draw { ..first_draw, batch: "P2" }
-  expect not is_allowed(drawn, :admin, state => state.draws.put(("a", 1), swapped))
-  expect not is_allowed(drawn, :admin, state => state.draws.remove(("a", 1)))
-  expect is_allowed(drawn, :admin, state => state.draws.put(("a", 2), first_draw))
+  rule = "a draw is never changed or removed"
+  expect broken_rule(drawn, :admin, state => state.draws.put(("a", 1), swapped)) == rule
+  expect broken_rule(drawn, :admin, state => state.draws.remove(("a", 1))) == rule
+  expect is_allowed(drawn, :admin, state => state.draws.put(("a", 2), second_draw))
+}
+
+fn may_save(before: State, audit: Str, draws: [(Int, Draw)]) -> Bool {
+  is_allowed(before, :admin, state => {
+    for (number, draw) in draws { state.draws.put((audit, number), draw) }
+  })
+}
+
+test "a draw needs its own audit's freeze and seed" {
+  expect may_save(seeded_state(), "a", [(1, first_draw)])
+  expect not may_save(seeded_state(), "b", [(1, first_draw)])
+
+  var state = seeded_state()
+  audit = each(
+    Audit { name: "May" },
+    Audit { name: "May", freeze },
+    Audit { name: "May", seeding },
+    Audit { name: "May", freeze, seeding: Seeding { ..seeding, seed: "456" } },
+  )
+
+  state.audits.put("b", audit)
+  state.batches.put(("b", "P1"), batch)
+  expect not may_save(state, "b", [(1, first_draw)])
+}
+
+test "no draw in a sample can be for another ballot or batch" {
+  var draws: List<(Int, Draw)> = [(1, first_draw), (2, second_draw), (3, third_draw)]
+  expect may_save(seeded_state(), "a", draws)
+
+  edit draw = draws[each(0..3)].1
+  if each(true, false) { draw.ballot = draw.ballot % 10 + 1 } else { draw.batch = "P2" }
+  expect not may_save(seeded_state(), "a", draws)
+}
+
+test "draws are numbered from 1, with none skipped" {
+  expect not may_save(seeded_state(), "a", [(2, second_draw)])
+  expect not may_save(seeded_state(), "a", [(1, first_draw), (3, third_draw)])
+  stray = each(Int.min_value(), -1, 0, 10_001, Int.max_value())
+  expect not may_save(seeded_state(), "a", [(stray, first_draw), (1, first_draw)])
 }
