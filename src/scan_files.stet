@@ -20,7 +20,14 @@ const reserved_bytes = 200 << 20
 // What a batch's row remembers of its scan.
 pub data Scan { sha256: Text, size: Size }
 
+// What an observer checks of a file, against the hash in the manifest.
+pub spec fn has_hash(contents: [u8], hash: Str) -> Bool {
+  codec.hex_of(sha256.sha256_of(contents)) == hash
+}
+
 pub fn Scan.of(contents: [u8]) -> Scan {
+  claim has_hash(contents, result.sha256) and result.size == contents.size
+
   Scan { sha256: codec.hex(sha256.sha256(contents)), size: contents.size }
 }
 
@@ -39,6 +46,9 @@ fn folder() -> Path { settings.Given<Folder>.get().path }
 
 // The file is on the disk when this returns. It replaces any damaged copy of the same scan.
 pub fn save(scan: Scan, contents: [u8]) {
+  // So a good copy is never overwritten with other bytes.
+  proved require has_hash(contents, scan.sha256)
+
   // A file system that doesn't give its size reports 0 for everything.
   if FileInfo.disk_space(folder()) is :ok(space) and space.total > 0 {
     if space.available < contents.size + reserved_bytes {
@@ -51,6 +61,31 @@ pub fn save(scan: Scan, contents: [u8]) {
 
 // `expected` is none for a batch whose scan was never uploaded.
 pub fn read(request: Request, expected: Scan?) -> Reading {
+  // What's called intact was read from the disk in this call, and has the expected hash.
+  claim if succeeds and result is :intact(contents) {
+    expected is some(scan) and has_hash(contents, scan.sha256) and io.read returned contents
+  }
+
+  // A file that could be read is judged by its bytes alone.
+  claim if succeeds and expected is some(scan) {
+    every io.read(_, _) returned contents {
+      if has_hash(contents, scan.sha256) and contents.size == scan.size {
+        result is :intact(_)
+      } else {
+        result is :damaged
+      }
+    }
+  }
+
+  claim if succeeds {
+    (result is :missing) == (expected is none or io.read failed io.Error { reason: :missing, .. })
+  }
+
+  // A disk that's only busy gets no verdict.
+  claim if succeeds {
+    every io.read(_, _) failed e { not e.reason.is_transient() and e.reason is not :canceled }
+  }
+
   scan = expected else return :missing
   contents = io.read("{folder()}/{scan.sha256}", max_bytes: scan.size) catch e {
     if e.reason is :missing { return :missing }
@@ -63,5 +98,7 @@ pub fn read(request: Request, expected: Scan?) -> Reading {
     return :damaged
   }
 
-  if request.compute(() => Scan.of(contents)) == scan { :intact(contents) } else { :damaged }
+  found = request.compute(() => Scan.of(contents))
+  prove found == Scan.of(contents)
+  if found == scan { :intact(contents) } else { :damaged }
 }

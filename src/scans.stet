@@ -2,9 +2,10 @@
 import error
 import json { Json }
 import server/http { Request, Response, SignedIn }
+import server/saved_state
 import server/verbs { Verbs }
 import ./access { Clerk }
-import ./scan_files { Scan, max_scan_bytes }
+import ./scan_files { Scan, has_hash, max_scan_bytes }
 import ./state { Batch, State, database }
 
 pub fn add_routes(edit router: http.Router<Text>) {
@@ -20,8 +21,13 @@ data Receipt is Json { scan_sha256: Text, bytes: Int }
 // The file is saved before the row that names it, so a crash between the two only leaves a spare
 // file.
 fn upload(clerk: Clerk, request: Request, audit: Str, batch: Str, body: http.Body) -> Response {
+  // A batch is only given the hash of what was sent, and only once that file has been saved.
+  claim before saved_state.Database.write { scan_files.save returned _ }
+  claim before with_scan(_, _, _, scan) { has_hash(body.bytes, scan.sha256) }
+
   error.check(not body.bytes.is_empty(), "the scan is empty", code: "empty_scan")
   scan = request.compute(() => Scan.of(body.bytes))
+  prove scan == Scan.of(body.bytes)
 
   // This is checked again in the change. Here it keeps a refused upload off the disk.
   _ = with_scan(database.state(), audit, batch, scan)
@@ -39,15 +45,33 @@ fn with_scan(state: State, audit: Str, id: Str, scan: Scan) -> Batch {
   Batch { ..batch, scan }
 }
 
+// Returns none if the batch has no scan.
+pub fn scan_to_send(state: State, rank: Int, audit: Text, batch: Text) -> Scan? {
+  spec row = state.batches.row((audit, batch))
+  claim succeeds == (access.may_see_scan(state, rank, audit, batch) and row is not none)
+  claim if succeeds { result == row?.scan }
+
+  if not access.may_see_scan(state, rank, audit, batch) {
+    fail error.new(403, "this batch hasn't been selected", code: "not_selected")
+  }
+
+  state.batch(audit, batch).scan
+}
+
 fn download(caller: SignedIn<Text>, request: Request, audit: Str, batch: Str) -> Response {
-  scan = database.read(request, state => {
-    if not access.may_see_scan(state, caller.role, audit, batch) {
-      fail error.new(403, "this batch hasn't been selected", code: "not_selected")
+  // All that it ever sends is a file with the hash that this batch has in the manifest, to a caller
+  // who may see it.
+  claim if succeeds {
+    any scan_to_send(_, rank, in_audit, of_batch) returned some(scan) {
+      rank == caller.role
+        and in_audit == audit
+        and of_batch == batch
+        and result.bytes() is some(sent)
+        and has_hash(sent, scan.sha256)
     }
+  }
 
-    state.batch(audit, batch).scan
-  })
-
+  scan = database.read(request, state => scan_to_send(state, caller.role, audit, batch))
   match take scan_files.read(request, scan) {
     :intact(contents) => http.download("{batch}{extension(contents)}", contents)
     :missing => fail error.new(404, "this batch's scan is missing", code: "scan_missing")

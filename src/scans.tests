@@ -58,6 +58,16 @@ test "a scan that's altered, cut short, grown or lost is never sent, until it's 
   })
 }
 
+test "another batch's good scan isn't sent in a scan's place" {
+  with_server(() => {
+    ada = admin()
+    audit = seeded_audit(ada)
+    write_file(scan_file("sheet of P3"), "sheet of P2")
+    expect ada.get("{audit}/batches/P3/scan").text_at("error") == "scan_damaged"
+    expect ada.get("{audit}/batches/P2/scan").body == "sheet of P2"
+  })
+}
+
 test "whatever fails, an acknowledged scan is kept, and no batch names a file that isn't there" {
   with_server(() => {
     ada = admin()
