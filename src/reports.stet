@@ -4,8 +4,8 @@ import json { Json }
 import server/http { Request, SignedIn }
 import server/verbs { Verbs }
 import ./access { Clerk }
-import ./scan_files
-import ./state { Batch, State, database }
+import ./scan_files { Scan }
+import ./state { State, database }
 
 pub fn add_routes(edit router: http.Router<Text>) {
   router.with(http.Options { time_limit: 30m }, group => {
@@ -14,23 +14,68 @@ pub fn add_routes(edit router: http.Router<Text>) {
   })
 }
 
-// A batch, and the numbers of the draws that fell on it.
-data Selected { id: Text, batch: Batch, draws: List<Int> }
+// A batch, and the numbers of the draws that fell on it. It has no box, since observers get it.
+pub data Selected { id: Text, ballots: Int, scan: Scan?, draws: List<Int> }
 
-// Returns the sample's size, and its batches in the order of their first draws.
-fn selected_in(state: State, audit: Str) -> (Int, List<Selected>) {
-  _ = state.seeding(audit)
-  var draws_of = Map<Text, List<Int>>()
-  for row in state.draws.all().under(audit) {
-    draws_of.get_or_insert(row.value().batch, []).push(row.key().1)
+spec fn is_drawn_at(state: State, audit: Text, id: Text, number: Int) -> Bool {
+  state.draws.row((audit, number)) is some(draw) and draw.batch == id
+}
+
+spec fn are_draws_of(state: State, audit: Text, id: Text, numbers: [Int]) -> Bool {
+  numbers.size > 0
+    and numbers.all_distinct(number => number)
+    and every number: Int { numbers.has(number) == is_drawn_at(state, audit, id, number) }
+}
+
+// It's a drawn batch, with its own size and scan, and just its own draws, each once.
+spec fn is_selected(state: State, audit: Text, it: Selected) -> Bool {
+  state.batches.row((audit, it.id)) is some(batch)
+    and it.ballots == batch.ballots
+    and it.scan == batch.scan
+    and are_draws_of(state, audit, it.id, it.draws)
+}
+
+// Returns the sample's batches in the order of their first draws.
+pub fn selected_in(state: State, audit: Text) -> List<Selected> {
+  claim every it in result { is_selected(state, audit, it) }
+  claim result.all_distinct(it => it.id)
+  claim every number: Int {
+    if state.draws.row((audit, number)) is some(draw) {
+      any it in result { it.id == draw.batch }
+    }
   }
 
-  selected = draws_of.map((id, draws) => {
-    batch = state.batches.get((audit, id)) else panic("a drawn batch is in the frozen manifest")
-    Selected { id, batch, draws }
-  })
+  rows = state.draws.all().under(audit).to_list()
+  prove every row in rows { is_drawn_at(state, audit, row.1.batch, row.0.1) }
+  prove every number: Int {
+    if state.draws.row((audit, number)) is some(draw) { rows.has(((audit, number), draw)) }
+  }
 
-  (state.draws.count_under(audit), selected)
+  prove rows.all_distinct(row => row.0.1)
+  groups = rows.group_by(row => row.1.batch)
+  prove every id, own in groups { identical(own, rows.filter(row => row.1.batch == id)) }
+  prove every _, own in groups { own.all_distinct(row => row.0.1) }
+  prove every id, own in groups {
+    every row in own { is_drawn_at(state, audit, id, row.0.1) }
+  }
+
+  prove every id, own in groups {
+    every number: Int {
+      if is_drawn_at(state, audit, id, number) {
+        any row in own { row.0.1 == number }
+      }
+    }
+  }
+
+  groups.map((id, own) => {
+    batch = state.batches.get((audit, id)) else panic("a drawn batch is in the frozen manifest")
+    Selected { id, ballots: batch.ballots, scan: batch.scan, draws: own.map(row => row.0.1) }
+  })
+}
+
+pub fn sample_size(state: State, audit: Str) -> Int {
+  _ = state.seeding(audit)
+  state.draws.count_under(audit)
 }
 
 type ScanStatus = intact | missing | damaged
@@ -39,25 +84,59 @@ ScanStatus is Json
 data Selection { batch: Text, ballots: Int, draws: List<Int>, scan: ScanStatus, scan_sha256: Text? }
 Selection is Json { writes_null = true }
 
+// It shows that batch, with what a read of that batch's own scan found.
+spec fn is_report_on(shown: Selection, selected: Selected) -> Bool {
+  shown.batch == selected.id
+    and shown.ballots == selected.ballots
+    and shown.draws == selected.draws
+    and shown.scan_sha256 == selected.scan?.sha256
+    and any scan_files.read(_, expected) returned reading {
+      expected == selected.scan
+        and (shown.scan, reading) is (:intact, :intact(_))
+          | (:missing, :missing)
+          | (:damaged, :damaged)
+    }
+}
+
+// Whatever became of its scan, no batch is left out or swapped for another.
+spec fn are_reports_on(shown: [Selection], selected: [Selected]) -> Bool {
+  shown.size == selected.size and every i, it in selected { is_report_on(shown[i], it) }
+}
+
+fn inspect_all(request: Request, selected: [Selected]) -> List<Selection> {
+  claim if succeeds { are_reports_on(result, selected) }
+
+  selected.map(it => inspect(request, it))
+}
+
 fn inspect(request: Request, selected: Selected) -> Selection {
+  claim if succeeds { is_report_on(result, selected) }
+
   Selection {
     batch: selected.id,
-    ballots: selected.batch.ballots,
+    ballots: selected.ballots,
     draws: selected.draws,
-    scan: match scan_files.read(request, selected.batch.scan) {
+    scan: match scan_files.read(request, selected.scan) {
       :intact(_) => :intact
       :missing => :missing
       :damaged => :damaged
     },
-    scan_sha256: selected.batch.scan?.sha256,
+    scan_sha256: selected.scan?.sha256,
   }
 }
 
 data SelectionList is Json { size: Int, selections: List<Selection> }
 
 fn selections(_: SignedIn<Text>, request: Request, audit: Str) -> SelectionList {
-  (size, selected) = database.read(request, state => selected_in(state, audit))
-  SelectionList { size, selections: selected.map(it => inspect(request, it)) }
+  claim if succeeds {
+    any selected_in(_, of_audit) returned selected {
+      of_audit == audit and are_reports_on(result.selections, selected)
+    }
+  }
+
+  (size, selected) =
+    database.read(request, state => (sample_size(state, audit), selected_in(state, audit)))
+  SelectionList { size, selections: inspect_all(request, selected) }
 }
 
 // After a sample is enlarged, pass its earlier size to leave out what has been fetched already.
@@ -66,11 +145,24 @@ data Wanted is http.Query { after_draw: Size = 0 }
 data BoxList is Json { box: Int, batches: List<Selection> }
 data RetrievalList is Json { size: Int, boxes: List<BoxList> }
 
+data Fetch { box: Int, batches: List<Selected> }
+
+fn to_fetch(state: State, audit: Text, after_draw: Int) -> List<Fetch> {
+  wanted = selected_in(state, audit).filter(it => it.draws.all(draw => draw > after_draw))
+  boxed = wanted.map(it => (box_of(state, audit, it.id), it))
+  by_box = boxed.sorted_by(it => (it.0, it.1.id[..])).group_by(it => it.0)
+  by_box.map((box, batches) => Fetch { box, batches: batches.map(it => it.1) })
+}
+
+fn box_of(state: State, audit: Str, id: Str) -> Int {
+  state.batches.get((audit, id))?.box else panic("a drawn batch is in the frozen manifest")
+}
+
 fn retrieval_list(_: Clerk, request: Request, audit: Str, wanted: Wanted) -> RetrievalList {
-  (size, selected) = database.read(request, state => selected_in(state, audit))
-  to_fetch = selected.filter(it => it.draws.all(draw => draw > wanted.after_draw))
-  by_box = to_fetch.sorted_by(it => (it.batch.box, it.id[..])).group_by(it => it.batch.box)
-  boxes =
-    by_box.map((box, batches) => BoxList { box, batches: batches.map(it => inspect(request, it)) })
+  (size, fetches) = database.read(request, state => {
+    (sample_size(state, audit), to_fetch(state, audit, wanted.after_draw))
+  })
+
+  boxes = fetches.map(it => BoxList { box: it.box, batches: inspect_all(request, it.batches) })
   RetrievalList { size, boxes }
 }
