@@ -147,22 +147,103 @@ data RetrievalList is Json { size: Int, boxes: List<BoxList> }
 
 data Fetch { box: Int, batches: List<Selected> }
 
+spec fn is_first_drawn_after(state: State, audit: Text, id: Text, after_draw: Int) -> Bool {
+  every number: Int {
+    if is_drawn_at(state, audit, id, number) { number > after_draw }
+  }
+}
+
 fn to_fetch(state: State, audit: Text, after_draw: Int) -> List<Fetch> {
+  // Each batch is under its own box, and no box is listed twice or for nothing.
+  claim every fetch in result {
+    every it in fetch.batches {
+      is_selected(state, audit, it)
+        and state.batches.row((audit, it.id))?.box == fetch.box
+        and is_first_drawn_after(state, audit, it.id, after_draw)
+    }
+  }
+
+  claim result.all_distinct(fetch => fetch.box)
+  claim every fetch in result {
+    fetch.batches.size > 0 and fetch.batches.all_distinct(it => it.id)
+  }
+
+  // All that's left out is what an earlier draw had already selected.
+  claim every number: Int {
+    if state.draws.row((audit, number)) is some(draw)
+        and is_first_drawn_after(state, audit, draw.batch, after_draw) {
+      any fetch in result {
+        any it in fetch.batches { it.id == draw.batch }
+      }
+    }
+  }
+
   wanted = selected_in(state, audit).filter(it => it.draws.all(draw => draw > after_draw))
-  boxed = wanted.map(it => (box_of(state, audit, it.id), it))
-  by_box = boxed.sorted_by(it => (it.0, it.1.id[..])).group_by(it => it.0)
-  by_box.map((box, batches) => Fetch { box, batches: batches.map(it => it.1) })
+  prove every it in wanted {
+    is_selected(state, audit, it) and is_first_drawn_after(state, audit, it.id, after_draw)
+  }
+
+  by_box(wanted.map(it => Boxed { box: box_of(state, audit, it.id), batch: it }))
 }
 
 fn box_of(state: State, audit: Str, id: Str) -> Int {
   state.batches.get((audit, id))?.box else panic("a drawn batch is in the frozen manifest")
 }
 
+data Boxed { box: Int, batch: Selected }
+
+fn by_box(boxed: [Boxed]) -> List<Fetch> {
+  claim every fetch in result {
+    every it in fetch.batches {
+      any one in boxed { one.box == fetch.box and one.batch == it }
+    }
+  }
+
+  claim every one in boxed {
+    any fetch in result {
+      any it in fetch.batches { it == one.batch }
+    }
+  }
+
+  claim result.all_distinct(fetch => fetch.box)
+  claim every fetch in result { fetch.batches.size > 0 }
+  claim if boxed.all_distinct(one => one.batch.id) {
+    every fetch in result { fetch.batches.all_distinct(it => it.id) }
+  }
+
+  sorted = boxed.sorted_by(one => (one.box, one.batch.id[..]))
+  proof permutation_distinct(sorted, boxed, one => one.batch.id)
+  groups = sorted.group_by(one => one.box)
+  prove every box, own in groups { identical(own, sorted.filter(one => one.box == box)) }
+  prove if sorted.all_distinct(one => one.batch.id) {
+    every _, own in groups { own.all_distinct(one => one.batch.id) }
+  }
+
+  groups.map((box, own) => Fetch { box, batches: own.map(one => one.batch) })
+}
+
+spec fn are_lists_of(shown: [BoxList], fetches: [Fetch]) -> Bool {
+  shown.size == fetches.size and every i, fetch in fetches {
+    shown[i].box == fetch.box and are_reports_on(shown[i].batches, fetch.batches)
+  }
+}
+
+fn inspect_boxes(request: Request, fetches: [Fetch]) -> List<BoxList> {
+  claim if succeeds { are_lists_of(result, fetches) }
+
+  fetches.map(it => BoxList { box: it.box, batches: inspect_all(request, it.batches) })
+}
+
 fn retrieval_list(_: Clerk, request: Request, audit: Str, wanted: Wanted) -> RetrievalList {
+  claim if succeeds {
+    any to_fetch(_, of_audit, after_draw) returned fetches {
+      of_audit == audit and after_draw == wanted.after_draw and are_lists_of(result.boxes, fetches)
+    }
+  }
+
   (size, fetches) = database.read(request, state => {
     (sample_size(state, audit), to_fetch(state, audit, wanted.after_draw))
   })
 
-  boxes = fetches.map(it => BoxList { box: it.box, batches: inspect_all(request, it.batches) })
-  RetrievalList { size, boxes }
+  RetrievalList { size, boxes: inspect_boxes(request, fetches) }
 }

@@ -1,6 +1,7 @@
 import server/scenarios { Reply, remove_file, write_file }
 import ./county {
-  admin, drawn_batches, hash_of, put_size, scan_file, seeded_audit, upload_scan, with_server,
+  admin, drawn_batches, hash_of, new_audit, put_size, scan_file, seeded_audit, upload_scan,
+  with_server,
 }
 
 with scenarios
@@ -45,6 +46,18 @@ test "the retrieval list goes by box number, and can leave out what has been fet
       == ["2: P4 [4] missing", "9: P2 [3, 5] intact"]
 
     expect boxes_in(ada.get("{audit}/retrieval-list?after_draw=4")).is_empty()
+  })
+}
+
+test "a batch that's drawn again after the sample is enlarged isn't fetched again" {
+  with_server(() => {
+    ada = admin()
+    audit = seeded_audit(ada)
+    expect put_size(ada, audit, 10).status() == 200
+    reply = ada.get("{audit}/retrieval-list?after_draw=1")
+    expect reply.int_at("size") == 10
+    expect boxes_in(reply) == ["2: P4 [4] missing", "9: P2 [3, 5, 10] intact", "10: P0 [2] intact"]
+    expect ada.get("{new_audit(ada)}/retrieval-list").text_at("error") == "no_seed"
   })
 }
 
