@@ -1,8 +1,12 @@
 // Tests of every route at once, including any that's added later.
 import server/access_test { Customer }
 import server/request_search
-import server/scenarios
-import ./county { add_batch, hire, new_audit, put_size, seeded_audit, upload_scan, with_server }
+import server/scenarios { anonymous }
+import server/two_worlds
+import ./county {
+  add_batch, batch_json, freeze, hire, new_audit, put_seed, put_size, seeded_audit, upload_scan,
+  with_server,
+}
 
 with scenarios
 
@@ -38,4 +42,37 @@ test "each route refuses the roles that it isn't for" {
 test "no sequence of requests breaks a rule or gets a 500" (seed: request_search.Seed) {
   set_time_limit(5m)
   request_search.run(with_server, seed, set_up_county)
+}
+
+// P2 is in P1's box in one world. In the other it has a box of its own, which sorts first and has
+// fewer digits. So a count, an order or a length would differ too.
+test "nothing that an observer is sent depends on a box number" {
+  set_time_limit(5m)
+  is_drawn = each(false, true)
+  two_worlds.run(with_server, worlds => {
+    (sue, olga) = (hire("sue", "supervisor"), hire("olga", "observer"))
+    audit = new_audit(sue)
+    add_batch(sue, audit, "P1", 10, box: 4071)
+    _ = worlds.secretly_either(
+      owner: sue,
+      outsiders: [olga, anonymous()],
+      () => sue.post("{audit}/batches", batch_json("P2", 10, 4071)),
+      () => sue.post("{audit}/batches", batch_json("P2", 10, 3)),
+    )
+
+    add_batch(sue, audit, "P3", 0, box: 3)
+    expect upload_scan(sue, audit, "P2", "sheet").status() == 200
+    for outsider in [olga, anonymous()] {
+      _ = outsider.put("{audit}/batches/P2", `{"ballots":10,"box":3}`)
+      _ = outsider.delete("{audit}/batches/P2")
+    }
+
+    if is_drawn {
+      expect freeze(sue, audit).status() == 200
+      expect put_seed(sue, audit, "123").status() == 200
+      expect put_size(sue, audit, 8).status() == 200
+      expect olga.get("{audit}/selections").int_at("selections.size") == 2
+      expect olga.get("{audit}/batches/P2/scan").body == "sheet"
+    }
+  })
 }
