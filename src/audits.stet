@@ -15,20 +15,22 @@ pub fn add_routes(edit router: http.Router<Text>) {
   router.read("GET /audits/:audit/manifest", download_manifest)
 }
 
-data Listed is Json { id: Text, name: Text }
-data AuditList is Json { audits: List<Listed> }
+pub data Listed is Json { id: Text, name: Text }
+pub data AuditList is Json { audits: List<Listed> }
 
 fn list(_: SignedIn<Text>, request: Request) -> AuditList {
-  database.read(request, state => {
-    AuditList {
-      audits: state.audits.all().map(row => Listed { id: row.key(), name: row.value().name }),
-    }
-  })
+  database.read(request, state => all_audits(state))
 }
 
-data FreezeView is Json { manifest_sha256: Text, by: Text, at: Moment }
+pub fn all_audits(state: State) -> AuditList {
+  AuditList {
+    audits: state.audits.all().map(row => Listed { id: row.key(), name: row.value().name }),
+  }
+}
 
-data AuditView {
+pub data FreezeView is Json { manifest_sha256: Text, by: Text, at: Moment }
+
+pub data AuditView {
   id: Text,
   name: Text,
   batches: Int,
@@ -39,7 +41,7 @@ data AuditView {
 
 AuditView is Json { writes_null = true }
 
-fn view(state: State, id: Str) -> AuditView {
+pub fn view(state: State, id: Str) -> AuditView {
   audit = state.audit(id)
   manifest = state.manifest(id)
   AuditView {
@@ -88,10 +90,11 @@ fn freeze_manifest(supervisor: Supervisor, request: Request, audit: Str) -> Resp
 pub fn caller_name(tx: Tx) -> Text { error.found(tx.members.get(tx.user_id)).name }
 
 fn download_manifest(_: SignedIn<Text>, request: Request, audit: Str) -> Response {
-  csv = database.read(request, state => {
-    _ = state.freeze(audit)
-    state.manifest(audit).csv()
-  })
-
+  csv = database.read(request, state => frozen_csv(state, audit))
   http.download("manifest.csv", csv.into_bytes())
+}
+
+pub fn frozen_csv(state: State, audit: Str) -> Text {
+  _ = state.freeze(audit)
+  state.manifest(audit).csv()
 }

@@ -13,6 +13,7 @@ import ./access { Role }
 import ./accounts
 import ./audits
 import ./batches
+import ./privacy
 import ./reports
 import ./samples
 import ./scan_files

@@ -5,7 +5,7 @@ import server/http { Request, SignedIn }
 import server/verbs { Verbs }
 import ./access { Clerk }
 import ./scan_files { Scan }
-import ./state { State, database }
+import ./state { Draws, State, database }
 
 pub fn add_routes(edit router: http.Router<Text>) {
   router.with(http.Options { time_limit: 30m }, group => {
@@ -17,14 +17,14 @@ pub fn add_routes(edit router: http.Router<Text>) {
 // A batch, and the numbers of the draws that fell on it. It has no box, since observers get it.
 pub data Selected { id: Text, ballots: Int, scan: Scan?, draws: List<Int> }
 
-spec fn is_drawn_at(state: State, audit: Text, id: Text, number: Int) -> Bool {
-  state.draws.row((audit, number)) is some(draw) and draw.batch == id
+spec fn is_drawn_at(draws: Draws, audit: Text, id: Text, number: Int) -> Bool {
+  draws.row((audit, number)) is some(draw) and draw.batch == id
 }
 
-spec fn are_draws_of(state: State, audit: Text, id: Text, numbers: [Int]) -> Bool {
+spec fn are_draws_of(draws: Draws, audit: Text, id: Text, numbers: [Int]) -> Bool {
   numbers.size > 0
     and numbers.all_distinct(number => number)
-    and every number: Int { numbers.has(number) == is_drawn_at(state, audit, id, number) }
+    and every number: Int { numbers.has(number) == is_drawn_at(draws, audit, id, number) }
 }
 
 // It's a drawn batch, with its own size and scan, and just its own draws, each once.
@@ -32,7 +32,7 @@ spec fn is_selected(state: State, audit: Text, it: Selected) -> Bool {
   state.batches.row((audit, it.id)) is some(batch)
     and it.ballots == batch.ballots
     and it.scan == batch.scan
-    and are_draws_of(state, audit, it.id, it.draws)
+    and are_draws_of(state.draws, audit, it.id, it.draws)
 }
 
 // Returns the sample's batches in the order of their first draws.
@@ -45,10 +45,30 @@ pub fn selected_in(state: State, audit: Text) -> List<Selected> {
     }
   }
 
-  rows = state.draws.all().under(audit).to_list()
-  prove every row in rows { is_drawn_at(state, audit, row.1.batch, row.0.1) }
+  // The order and the draws come from that table alone.
+  spec drawn = draws_by_batch(state.draws, audit)
+  claim result.size == drawn.size
+  claim every i, it in result { it.id == drawn[i].0 and it.draws == drawn[i].1 }
+
+  draws_by_batch(state.draws, audit).map(((id, draws)) => {
+    batch = state.batches.get((audit, id)) else panic("a drawn batch is in the frozen manifest")
+    Selected { id, ballots: batch.ballots, scan: batch.scan, draws }
+  })
+}
+
+pub fn draws_by_batch(draws: Draws, audit: Text) -> List<(Text, List<Int>)> {
+  claim every (id, numbers) in result { are_draws_of(draws, audit, id, numbers) }
+  claim result.all_distinct(it => it.0)
+  claim every number: Int {
+    if draws.row((audit, number)) is some(draw) {
+      any it in result { it.0 == draw.batch }
+    }
+  }
+
+  rows = draws.all().under(audit).to_list()
+  prove every row in rows { is_drawn_at(draws, audit, row.1.batch, row.0.1) }
   prove every number: Int {
-    if state.draws.row((audit, number)) is some(draw) { rows.has(((audit, number), draw)) }
+    if draws.row((audit, number)) is some(draw) { rows.has(((audit, number), draw)) }
   }
 
   prove rows.all_distinct(row => row.0.1)
@@ -56,21 +76,18 @@ pub fn selected_in(state: State, audit: Text) -> List<Selected> {
   prove every id, own in groups { identical(own, rows.filter(row => row.1.batch == id)) }
   prove every _, own in groups { own.all_distinct(row => row.0.1) }
   prove every id, own in groups {
-    every row in own { is_drawn_at(state, audit, id, row.0.1) }
+    every row in own { is_drawn_at(draws, audit, id, row.0.1) }
   }
 
   prove every id, own in groups {
     every number: Int {
-      if is_drawn_at(state, audit, id, number) {
+      if is_drawn_at(draws, audit, id, number) {
         any row in own { row.0.1 == number }
       }
     }
   }
 
-  groups.map((id, own) => {
-    batch = state.batches.get((audit, id)) else panic("a drawn batch is in the frozen manifest")
-    Selected { id, ballots: batch.ballots, scan: batch.scan, draws: own.map(row => row.0.1) }
-  })
+  groups.map((id, own) => (id, own.map(row => row.0.1)))
 }
 
 pub fn sample_size(state: State, audit: Str) -> Int {
@@ -149,7 +166,7 @@ data Fetch { box: Int, batches: List<Selected> }
 
 spec fn is_first_drawn_after(state: State, audit: Text, id: Text, after_draw: Int) -> Bool {
   every number: Int {
-    if is_drawn_at(state, audit, id, number) { number > after_draw }
+    if is_drawn_at(state.draws, audit, id, number) { number > after_draw }
   }
 }
 

@@ -14,10 +14,10 @@ pub fn add_routes(edit router: http.Router<Text>) {
   router.read("GET /audits/:audit/sample", show)
 }
 
-data DrawView is Json { draw: Int, ballot: Int, batch: Text }
+pub data DrawView is Json { draw: Int, ballot: Int, batch: Text }
 
 // With the manifest, this is all that's needed to repeat the draw.
-data SampleView is Json {
+pub data SampleView is Json {
   manifest_sha256: Text,
   ballots: Int,
   seed: Text,
@@ -33,7 +33,7 @@ const method = """
   the number of ballots, and add 1. The batch that holds that ballot is drawn, even if it was before.
   """.replace("\n", " ")
 
-fn view(state: State, audit: Str) -> SampleView {
+pub fn view(state: State, audit: Str) -> SampleView {
   freeze = state.freeze(audit)
   seeding = state.seeding(audit)
   SampleView {

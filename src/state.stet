@@ -39,6 +39,7 @@ pub DrawIndexes is store.Indexes<(Text, Int), Draw> {
 }
 
 type Batches = store.Table<(Text, Text), Batch, store.InMemory, BatchIndexes>
+pub type Draws = store.Table<(Text, Int), Draw, store.InMemory, DrawIndexes>
 
 pub type State {
   pub audits: store.Table<Text, Audit> = store.Table(),
