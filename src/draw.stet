@@ -52,6 +52,12 @@ pub fn sample(manifest: Manifest, seed: Seed, size: SampleSize) -> List<Draw> {
 
   ends = last_ballots(manifest.entries)
   total = manifest.ballots()
+
+  // Without this step the proof only passes in the longer search.
+  prove every ballot in 1..=total {
+    holds(manifest.entries, ends.partition_point(end => end < ballot), ballot)
+  }
+
   List.filled_by(size, i => {
     ballot = remainder(hash(seed, i + 1), total) + 1
     Draw { ballot, batch: manifest.entries[ends.partition_point(end => end < ballot)].batch }
