@@ -61,8 +61,15 @@ pub proof fn upload_order_is_ignored(a: [Entry], b: [Entry]) {
 
 pub fn Manifest.ballots(self) -> Int { @entries.sum(entry => entry.ballots) }
 
+spec fn csv_line(entry: Entry) -> [u8] {
+  hash = if entry.scan_sha256 is some(text) { text.bytes } else { [] }
+  entry.batch.bytes + [','] + signed_decimal(entry.ballots) + [','] + hash + ['\n']
+}
+
 // Frozen audits have published the hash of this text, so its format can never change.
 pub fn Manifest.csv(self) -> Text {
+  claim result == "batch,ballots,scan_sha256\n".bytes + @entries.flat_map(entry => csv_line(entry))
+
   var csv: Text = "batch,ballots,scan_sha256\n"
   for entry in @entries {
     csv += "{entry.batch},{entry.ballots},{entry.scan_sha256 else ""}\n"
@@ -71,4 +78,8 @@ pub fn Manifest.csv(self) -> Text {
   csv
 }
 
-pub fn Manifest.sha256(self) -> Text { codec.hex(sha256.sha256(@csv())) }
+pub fn Manifest.sha256(self) -> Text {
+  claim result == codec.hex_of(sha256.sha256_of(@csv()))
+
+  codec.hex(sha256.sha256(@csv()))
+}

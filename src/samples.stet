@@ -5,7 +5,7 @@ import server/http { Request, Response, SignedIn }
 import server/verbs { Verbs }
 import ./access { Supervisor }
 import ./audits { caller_name }
-import ./draw { SampleSize, Seed }
+import ./draw { Draw, SampleSize, Seed }
 import ./state { Audit, Seeding, State, database }
 
 pub fn add_routes(edit router: http.Router<Text>) {
@@ -34,6 +34,28 @@ const method = """
   """.replace("\n", " ")
 
 pub fn view(state: State, audit: Str) -> SampleView {
+  // It shows this audit's own freeze and seed, and each of its saved draws once, and no others.
+  claim if succeeds {
+    state.audits.row(audit) is some(Audit { freeze: some(freeze), seeding: some(seeding), .. })
+      and result.manifest_sha256 == freeze.manifest_sha256
+      and result.ballots == freeze.ballots
+      and result.seed == seeding.seed
+  }
+
+  claim if succeeds {
+    result.draws.all_distinct(it => it.draw) and every it in result.draws {
+      state.draws.row((audit, it.draw)) == Draw { ballot: it.ballot, batch: it.batch }
+    }
+  }
+
+  claim if succeeds {
+    every number: Int {
+      if state.draws.row((audit, number)) is not none {
+        any it in result.draws { it.draw == number }
+      }
+    }
+  }
+
   freeze = state.freeze(audit)
   seeding = state.seeding(audit)
   SampleView {
@@ -43,8 +65,8 @@ pub fn view(state: State, audit: Str) -> SampleView {
     seed_entered_by: seeding.by,
     seed_entered_at: seeding.at,
     method,
-    draws: state.draws.all().under(audit).map(row => {
-      DrawView { draw: row.key().1, ballot: row.value().ballot, batch: row.value().batch }
+    draws: state.draws.all().under(audit).to_list().map((((_, number), draw)) => {
+      DrawView { draw: number, ballot: draw.ballot, batch: draw.batch }
     }),
   }
 }
