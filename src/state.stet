@@ -175,6 +175,14 @@ pub State is saved_state.Stored {
     kept_seeded_once = tx.keeps_rule("the seed is entered once, after the freeze", seeded_once)
     proved require kept_seeded_once
 
+    // Otherwise a sample that someone disliked could be hidden, or passed off as another contest's.
+    audits_stay = audits.all_changes(before.audits, (_, old_audit, new_audit) => {
+      old_audit is none or old_audit?.name == new_audit?.name
+    })
+
+    kept_audits_stay = tx.keeps_rule("an audit is never renamed or deleted", audits_stay)
+    proved require kept_audits_stay
+
     draws_are_final = draws.all_old_rows(before.draws, _ => false)
     kept_draws_are_final = tx.keeps_rule("a draw is never changed or removed", draws_are_final)
     proved require kept_draws_are_final

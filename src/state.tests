@@ -76,7 +76,8 @@ test "a freeze is never undone or redone" {
   changed = each(none, Freeze { ..freeze, by: "bo" })
   audit = Audit { name: "May", freeze: changed }
   expect not is_allowed(frozen_state(), :admin, state => state.audits.put("a", audit))
-  expect not is_allowed(frozen_state(), :admin, state => state.audits.remove("a"))
+  expect broken_rule(frozen_state(), :admin, state => state.audits.remove("a"))
+    == "a freeze is never undone or redone"
   expect is_allowed(open_state(), :admin, state => state.audits.put("a", audit))
 }
 
@@ -114,6 +115,13 @@ test "the seed is entered once, after the freeze" {
   expect not is_allowed(open_state(), :admin, state => state.audits.put("a", seeded))
   reseeded = Audit { ..seeded, seeding: each(none, Seeding { ..seeding, seed: "456" }) }
   expect not is_allowed(seeded_state(), :admin, state => state.audits.put("a", reseeded))
+}
+
+test "an audit is never renamed or deleted" {
+  before = each(open_state(), seeded_state())
+  renamed = Audit { ..before.audit("a"), name: "June" }
+  expect not is_allowed(before, :admin, state => state.audits.put("a", renamed))
+  expect not is_allowed(before, :admin, state => state.audits.remove("a"))
 }
 
 // These ballots were worked out in Python, from the method in README.md.
