@@ -81,10 +81,10 @@ pub fn read(request: Request, expected: Scan?) -> Reading {
     (result is :missing) == (expected is none or io.read failed io.Error { reason: :missing, .. })
   }
 
-  // A disk that's only busy gets no verdict.
-  claim if succeeds {
-    every io.read(_, _) failed e { not e.reason.is_transient() and e.reason is not :canceled }
-  }
+  // It gives no verdict just when the disk or the server is busy, or the request is canceled.
+  claim fails
+    == (Request.compute failed _
+      or any io.read(_, _) failed e { e.reason.is_transient() or e.reason is :canceled })
 
   scan = expected else return :missing
   contents = io.read("{folder()}/{scan.sha256}", max_bytes: scan.size) catch e {
