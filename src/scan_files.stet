@@ -49,6 +49,10 @@ pub fn save(scan: Scan, contents: [u8]) {
   // So a good copy is never overwritten with other bytes.
   proved require has_hash(contents, scan.sha256)
 
+  claim if succeeds {
+    any io.save(_, written, _) returned _ { written == contents }
+  }
+
   // A file system that doesn't give its size reports 0 for everything.
   if FileInfo.disk_space(folder()) is :ok(space) and space.total > 0 {
     if space.available < contents.size + reserved_bytes {

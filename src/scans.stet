@@ -22,7 +22,10 @@ data Receipt is Json { scan_sha256: Text, bytes: Int }
 // file.
 fn upload(clerk: Clerk, request: Request, audit: Str, batch: Str, body: http.Body) -> Response {
   // A batch is only given the hash of what was sent, and only once that file has been saved.
-  claim before saved_state.Database.write { scan_files.save returned _ }
+  claim before saved_state.Database.write {
+    any scan_files.save(_, contents) returned _ { contents == body.bytes }
+  }
+
   claim before with_scan(_, _, _, scan) { has_hash(body.bytes, scan.sha256) }
 
   error.check(not body.bytes.is_empty(), "the scan is empty", code: "empty_scan")
