@@ -1,5 +1,7 @@
+import sim
 import tasks
 import server/scenarios { power_loss, start }
+import ./state { Batch, Freeze }
 import ./county {
   add_batch, admin, drawn_batches, freeze, known_seed, new_audit, put_seed, put_size, seeded_audit,
   with_server,
@@ -99,4 +101,22 @@ test "whatever fails while two supervisors enlarge a sample, no draw is lost or 
 
     expect drawn_batches(put_size(ada, audit, 10)) == first_ten
   })
+}
+
+// No route can save such a draw. It stands for one that a release with another method had saved.
+test "a sample whose earlier draws can't be repeated isn't enlarged" {
+  var state = State {}
+  frozen = Freeze { manifest_sha256: "ab", ballots: 10, by: "ann", at: Moment.epoch() }
+  seeding = Seeding { seed: "123", by: "ann", at: Moment.epoch() }
+  state.audits.put("a", Audit { name: "May", freeze: frozen, seeding })
+  state.batches.put(("a", "P1"), Batch { ballots: 10, box: 1 })
+  enlarge(edit state, "a", 1)
+  expect state.draws.get(("a", 1)) == Draw { ballot: 10, batch: "P1" }
+
+  state.draws.put(("a", 1), Draw { ballot: 9, batch: "P1" })
+  sim.allow_panics(1)
+  expect tasks.isolated(() => {
+    var draft = copy state
+    enlarge(edit draft, "a", 2)
+  }) fails tasks.StopReport { .. }
 }
