@@ -15,11 +15,14 @@
 2. Every ballot has the same chance, so a batch is drawn in proportion to its size.
 3. Enlarging a sample keeps every earlier selection.
 4. A selected batch whose scan is missing or damaged is reported as such, and is never swapped for
-   another. Nobody is handed a damaged scan as if it were good.
+   another. Nobody is handed a damaged scan as if it were good. Both lists have every drawn batch
+   once, with its own draws, and staff's has it under its own box.
 5. Nobody can steer the draw once the dice are rolled: a frozen manifest never changes, and the seed
-   is entered once, after the freeze.
+   is entered once, after the freeze. The published hash and total are those of the frozen batches,
+   and the saved draws are the ones that this manifest and seed give, from 1 with none skipped.
 6. Only staff change the manifest, and only a supervisor freezes it, enters the seed or draws.
    Observers change nothing, and see neither box numbers nor scans that weren't selected.
+7. An audit is never renamed or deleted.
 
 ## Other rules
 - A batch's id is 1 to 64 ASCII letters, digits, `-`, `_` or `.`, starting with a letter or digit. Two
@@ -30,7 +33,7 @@
   that only the very same file is accepted, which mends a lost or damaged copy.
 - No scan's file is ever deleted. An upload is refused if it would leave under 200 MiB of the disk.
 - A seed's leading zeros count. Entering the same seed again changes nothing.
-- An audit is never renamed or deleted. After a mistake in a frozen manifest or a seed, start a new
-  one. Observers can still see the first.
+- After a mistake in a frozen manifest or a seed, start a new audit. Observers can still see the
+  first.
 - The admin comes from the server's settings, and can't make another. Removing an account leaves
   what it entered.

@@ -89,6 +89,12 @@ what they showed, and that each scan's SHA-256 is the one in the manifest. The s
 whether a seed came from dice.
 
 ## What's proved, and what's tested
+The proofs take the store's own code on trust, and say nothing of a request that panics.
+
+**Proved of the manifest** (src/manifest.stet, src/state.stet): it lists just its audit's batches,
+each once, with their own sizes and scans' hashes, in the order of their ids' bytes. Its CSV is a
+heading and one line for each of them, and its hash is the SHA-256 of that.
+
 **Proved of the function that draws** (src/draw.stet):
 - Each draw's ballot is its hash's remainder plus 1, and its batch is the one that holds that ballot.
   A batch holds as many ballot numbers as it has ballots, so an empty one is never drawn.
@@ -96,19 +102,53 @@ whether a seed came from dice.
 - A larger sample begins with the smaller one.
 - No scan, or lack of one, changes what's drawn.
 
-**Proved of every route that writes,** and checked again on each write (src/state.stet), taking the
-store's own code on trust:
+**Proved of every route that writes,** and checked again on each write (src/state.stet):
 - A frozen audit's batches never change, and a freeze is never undone or redone.
+- A freeze has the hash and the ballot total of the batches that it froze.
 - The seed is entered once, and only after the freeze.
-- A saved draw is never changed or removed.
+- Draws are saved only in an audit that has a freeze and a seed. They're what the function that draws
+  gives for that audit's own manifest and seed, numbered from 1 with none skipped.
+- A saved draw is never changed or removed, and an audit is never renamed or deleted.
 
-**Proved of the function that guards a scan** (src/access.stet): staff may see any, and an observer
-may see exactly those whose batches have been drawn in that audit.
+These are about writes, so they don't look again at rows that are already stored.
+
+**Proved of the sample** (src/samples.stet): the function that enlarges it refuses only an audit with
+no freeze or no seed, or a smaller size. The one that shows it gives the audit's own hash, total and
+seed, and each saved draw once.
+
+**Proved of scans** (src/scan_files.stet, src/scans.stet, src/access.stet):
+- A scan is called intact only if its file was just read and has the hash in the manifest. A file that
+  was read and doesn't match is called damaged. A scan is called missing just when none was uploaded
+  or its file isn't there. Only a busy server or disk, or a canceled request, gets no verdict.
+- The download route sends no file but one with that batch's hash. Staff may see any, and an
+  observer may see exactly those whose batches have been drawn in that audit.
+- An upload changes no batch until the bytes that were sent have been saved in a file.
+
+**Proved of the two lists** (src/reports.stet), whenever one is sent:
+- The selections have every drawn batch once and no other, whatever became of its scan. Each has its
+  own size, hash and draws, and the verdict on its own scan.
+- So does the retrieval list, where each is under its own box and no box comes twice. `after_draw`
+  leaves out just the batches that one of those earlier draws selected.
+
+**Proved of box numbers** (src/privacy.stet): changing one makes no difference to what's read, or
+refused, for an observer's six GET routes. That covers the functions that the routes call to read the
+stored data, so a new route has to be added to it. A test covers whole replies, and new routes: it
+compares all that an observer is sent by two servers that differ in one box number. Neither covers
+how long a reply takes.
 
 **Checked at run time:** a scan is compared with its hash each time that it's sent or reported on.
-Each write is checked against its writer's role.
+Each write is checked against its writer's role, and a manifest against its limit on batches. Before
+a sample is enlarged, its earlier draws are repeated, and it's left alone if one differs.
 
-**Only tested:** that the routes give those functions the right batches, seed and role, and save and
-show what they return; what's hashed, the manifest's order and its CSV, which a Python script
-compares with the method above; the two lists of selections; who may call each route; and races,
-crashes and failing disks. That SHA-256 favors no ballot is assumed.
+**Only tested:**
+- That the routes save the batch, seed and size that were asked for, and accept a valid request.
+- That the routes for a manifest and a sample send what those functions return, the totals that
+  `GET …` shows, and how each reply is written as JSON.
+- The text that's hashed for a draw, which a Python script compares with the method above.
+- Which file a scan is kept in, that an unreadable or longer one is called damaged, and the statuses
+  of a refused download.
+- The order of the lists and of the sample's draws, and the `size` in each list.
+- Signing in, and who may call each route.
+- Races, crashes and failing disks.
+
+That SHA-256 favors no ballot, and that nobody can find two files with one hash, is assumed.
