@@ -108,3 +108,17 @@ test "an observer gets a scan once it's selected, and only in that audit" {
     expect olga.get("{audit}/batches/P4/scan").text_at("error") == "scan_missing"
   })
 }
+
+// This is what `curl -C 5 -T` sends, to go on with an upload that was cut off.
+test "the rest of a resumed upload doesn't take the whole scan's place" {
+  with_server(() => {
+    ada = admin()
+    audit = new_audit(ada)
+    add_batch(ada, audit, "P1", 10)
+    expect upload_scan(ada, audit, "P1", "%PDF-1.7 sheet").status() == 200
+    resumed =
+      upload_scan(ada.with_header("content-range", "bytes 5-13/14"), audit, "P1", "1.7 sheet")
+    expect ada.get("{audit}/batches/P1/scan").body == "%PDF-1.7 sheet"
+    expect resumed.status() == 400 and resumed.text_at("error") == "partial_scan"
+  })
+}
