@@ -1,5 +1,10 @@
+import gzip
+import multipart
 import tasks
-import server/scenarios { count_files_containing, power_loss, remove_file, start, write_file }
+import zstd
+import server/scenarios {
+  Reply, TestClient, count_files_containing, power_loss, remove_file, start, write_file,
+}
 import ./county {
   add_batch, admin, hash_of, hire, new_audit, put_size, scan_file, seeded_audit, upload_scan,
   with_server,
@@ -120,5 +125,63 @@ test "the rest of a resumed upload doesn't take the whole scan's place" {
       upload_scan(ada.with_header("content-range", "bytes 5-13/14"), audit, "P1", "1.7 sheet")
     expect ada.get("{audit}/batches/P1/scan").body == "%PDF-1.7 sheet"
     expect resumed.status() == 400 and resumed.text_at("error") == "partial_scan"
+  })
+}
+
+type Sheet = List<u8> where it.size > 0
+
+// How an HTTP client can send a file. Its `content-type` may be the file's own, or just a default.
+type Sending = whole(SheetType) | range(from: u8, size: u8) | form | compressed(Coding)
+
+table SheetType | header: Str {
+  pdf           | "application/pdf"
+  bytes         | "application/octet-stream"
+  default       | "application/x-www-form-urlencoded"
+  archive       | "multipart/related; boundary=b"
+}
+
+type Coding = identity | gzip | zstd
+
+// Returns the reply, and whether the body that was sent is the file itself.
+fn send(clerk: TestClient, path: Str, sheet: Sheet, how: Sending) -> (Reply, Bool) {
+  (name, value, body): (Text, Text, List<u8>) = match how {
+    :whole(sheet_type) => ("content-type", sheet_type.header, sheet)
+    :range(from, size) => {
+      first = Int(from) % sheet.size
+      last = min(first + size, sheet.size - 1)
+      ("content-range", "bytes {first}-{last}/{sheet.size}", copy sheet[first..last + 1])
+    }
+
+    :form => {
+      form = multipart.encode([:file("scan", "P1.pdf", "application/pdf", sheet)])
+      ("content-type", form.content_type, form.body)
+    }
+
+    :compressed(:identity) => ("content-encoding", "identity", sheet)
+    :compressed(:gzip) => ("content-encoding", "gzip", gzip.compress(sheet))
+    :compressed(:zstd) => ("content-encoding", "zstd", zstd.compress(sheet))
+  }
+
+  (clerk.with_header(name, value).call_with_bytes("PUT", path, body), body == sheet)
+}
+
+test "however a file is sent, it comes back exactly, or it's refused and the last one stays" (
+  uploads: [(Sheet, Sending); 4],
+) {
+  set_time_limit(120s)
+  with_server(() => {
+    ada = admin()
+    audit = new_audit(ada)
+    add_batch(ada, audit, "P1", 10)
+    expect upload_scan(ada, audit, "P1", "first").status() == 200
+    path = "{audit}/batches/P1/scan"
+    var accepted = copy "first".bytes
+    for (sheet, how) in uploads {
+      (reply, is_the_file) = send(ada, path, sheet, how)
+      if reply.status() == 200 { accepted = copy sheet }
+      expect ada.get(path).bytes() == accepted
+      expect reply.status()
+        == if is_the_file { 200 } else if how is :range(_, _) { 400 } else { 415 }
+    }
   })
 }
