@@ -31,6 +31,8 @@
 - A batch may have no ballots, but a manifest with none at all can't be frozen.
 - A scan may be in any format, but not empty. Before the freeze, a new upload replaces it. After
   that only the very same file is accepted, which mends a lost or damaged copy.
+- An upload's body is the file itself. A piece of one (`Content-Range`) gets 400, and a form or a
+  `Content-Encoding` gets 415.
 - No scan's file is ever deleted. An upload is refused if it would leave under 200 MiB of the disk.
 - A seed's leading zeros count. Entering the same seed again changes nothing.
 - After a mistake in a frozen manifest or a seed, start a new audit. Observers can still see the

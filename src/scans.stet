@@ -29,6 +29,7 @@ fn upload(clerk: Clerk, request: Request, audit: Str, batch: Str, body: http.Bod
   claim before with_scan(_, _, _, scan) { has_hash(body.bytes, scan.sha256) }
 
   error.check(not body.bytes.is_empty(), "the scan is empty", code: "empty_scan")
+  check_is_whole_file(request, body.bytes.size)
   scan = request.compute(() => Scan.of(body.bytes))
   prove scan == Scan.of(body.bytes)
 
@@ -39,6 +40,18 @@ fn upload(clerk: Clerk, request: Request, audit: Str, batch: Str, body: http.Bod
     state.batches.put((audit, batch), with_scan(state, audit, batch, scan))
     http.json_of(200, Receipt { scan_sha256: scan.sha256, bytes: scan.size })
   })
+}
+
+// The body is saved as it is, so it can't be a piece of the file, or the file in a wrapper.
+fn check_is_whole_file(request: Request, size: Size) {
+  if request.header("content-range") is some(range) and range != "bytes 0-{size - 1}/{size}" {
+    fail error.bad_request("an upload can't be resumed, so send it all", code: "partial_scan")
+  }
+
+  coding = request.header("content-encoding") else "identity"
+  if not coding.equals_no_case_ascii("identity") or request.media_type() == "multipart/form-data" {
+    fail error.new(415, "send the file itself, with no form or encoding", code: "wrapped_scan")
+  }
 }
 
 // The same scan may be uploaded again even after the freeze, which mends a lost or damaged file.
