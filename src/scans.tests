@@ -1,9 +1,10 @@
 import gzip
+import io
 import multipart
 import tasks
 import zstd
 import server/scenarios {
-  Reply, TestClient, count_files_containing, power_loss, remove_file, start, write_file,
+  Reply, TestClient, count_files_containing, main_host, power_loss, remove_file, start, write_file,
 }
 import ./county {
   add_batch, admin, hash_of, hire, new_audit, put_size, scan_file, seeded_audit, upload_scan,
@@ -183,5 +184,16 @@ test "however a file is sent, it comes back exactly, or it's refused and the las
       expect reply.status()
         == if is_the_file { 200 } else if how is :range(_, _) { 400 } else { 415 }
     }
+  })
+}
+
+test "a scan is mended while the server runs, though the whole folder of scans was lost" {
+  with_server(() => {
+    ada = admin()
+    audit = seeded_audit(ada)
+    main_host().run_function(() => io.remove_tree("data/scans"))
+    expect ada.get("{audit}/batches/P3/scan").text_at("error") == "scan_missing"
+    expect upload_scan(ada, audit, "P3", "sheet of P3").status() == 200
+    expect ada.get("{audit}/batches/P3/scan").body == "sheet of P3"
   })
 }
