@@ -1,3 +1,4 @@
+import file_details
 import gzip
 import io
 import multipart
@@ -195,5 +196,58 @@ test "a scan is mended while the server runs, though the whole folder of scans w
     expect ada.get("{audit}/batches/P3/scan").text_at("error") == "scan_missing"
     expect upload_scan(ada, audit, "P3", "sheet of P3").status() == 200
     expect ada.get("{audit}/batches/P3/scan").body == "sheet of P3"
+  })
+}
+
+// What a failing disk, a slip or a poor restore from a backup can leave in a scan's place.
+type Mishap =
+  | altered
+  | grown
+  | lost
+  | folder_lost
+  | unreadable
+  | altered_and_read_only
+  | link_to_nothing
+  | link_to_another_scan
+
+fn suffer(mishap: Mishap, hash: Str, another_hash: Str) {
+  file: Path = "data/scans/{hash}"
+  match mishap {
+    :altered => io.save(file, "sheet of P9")
+    :grown => io.save(file, "sheet of P3 and more")
+    :lost => io.remove(file)
+    :folder_lost => io.remove_tree("data/scans")
+    :unreadable => file_details.chmod(file, 0)
+    :altered_and_read_only => {
+      io.save(file, "sheet of P9")
+      file_details.chmod(file, 0o400)
+    }
+
+    :link_to_nothing | :link_to_another_scan => {
+      io.remove(file)
+      target = if mishap is :link_to_nothing { "nothing" } else { another_hash }
+      file_details.make_symlink_below(io.Folder.open_to_edit("data/scans"), hash, target)
+    }
+  }
+}
+
+test "whatever became of a frozen scan, the same file mends it for good, and harms no other" {
+  mishap = each(Mishap.all)
+  with_server(() => {
+    ada = admin()
+    audit = seeded_audit(ada)
+    main_host().run_function(() => suffer(mishap, hash_of("sheet of P3"), hash_of("sheet of P2")))
+    is_gone = mishap is :lost | :folder_lost | :link_to_nothing
+    expect ada.get("{audit}/batches/P3/scan").text_at("error")
+      == if is_gone { "scan_missing" } else { "scan_damaged" }
+
+    other = ada.get("{audit}/batches/P2/scan").body
+    expect upload_scan(ada, audit, "P3", "sheet of P3").status() == 200
+    expect ada.get("{audit}/batches/P3/scan").body == "sheet of P3"
+
+    power_loss()
+    start([])
+    expect ada.get("{audit}/batches/P3/scan").body == "sheet of P3"
+    expect ada.get("{audit}/batches/P2/scan").body == other
   })
 }
