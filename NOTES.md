@@ -30,7 +30,8 @@
 - A box number is a whole number from 0 up. It isn't in the manifest, but is frozen with it.
 - A batch may have no ballots, but a manifest with none at all can't be frozen.
 - A scan may be in any format, but not empty. Before the freeze, a new upload replaces it. After
-  that only the very same file is accepted, which mends a lost or damaged copy.
+  that only the very same file is accepted, which mends a lost, damaged or unreadable copy. If a
+  folder or a pipe has taken the file's name, the upload gets 503 until someone removes that.
 - An upload's body is the file itself. A piece of one (`Content-Range`) gets 400, and a form or a
   `Content-Encoding` gets 415.
 - No scan's file is ever deleted. An upload is refused if it would leave under 200 MiB of the disk.

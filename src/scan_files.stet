@@ -5,6 +5,7 @@
 // This doesn't use server/attachments, which sends a stored file without showing us its bytes.
 import codec
 import error
+import file_changes { PendingFile }
 import io
 import settings
 import sha256
@@ -44,14 +45,18 @@ pub fn Folder.open(data: Path) -> Folder {
 
 fn folder() -> Path { settings.Given<Folder>.get().path }
 
-// The file is on the disk when this returns. It replaces any damaged copy of the same scan.
+// The file is on the disk when this returns. It takes the place of any damaged copy of the same
+// scan, even one that's read-only or a link, and brings back a lost folder.
 pub fn save(scan: Scan, contents: [u8]) {
   // So a good copy is never overwritten with other bytes.
   proved require has_hash(contents, scan.sha256)
 
-  claim if succeeds {
-    any io.save(_, written, _) returned _ { written == contents }
+  claim if succeeds { PendingFile.commit returned _ }
+  claim before PendingFile.commit {
+    any Disk.write_at(_, at, written) returned :done { at == 0 and written == contents }
   }
+
+  io.make_folders(folder())
 
   // A file system that doesn't give its size reports 0 for everything.
   if FileInfo.disk_space(folder()) is :ok(space) and space.total > 0 {
@@ -60,7 +65,12 @@ pub fn save(scan: Scan, contents: [u8]) {
     }
   }
 
-  io.save("{folder()}/{scan.sha256}", contents)
+  scans = io.Folder.open_to_edit(folder())
+  options = file_changes.SaveOptions { overwrite: :anything }
+  file_changes.with_uncommitted_file_in(scans, scan.sha256, options, pending => {
+    pending.file.write_at(0, contents) catch reason { fail scans.error(scan.sha256, reason) }
+    pending.commit()
+  })
 }
 
 // `expected` is none for a batch whose scan was never uploaded.
