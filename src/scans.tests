@@ -251,3 +251,25 @@ test "whatever became of a frozen scan, the same file mends it for good, and har
     expect ada.get("{audit}/batches/P2/scan").body == other
   })
 }
+
+const reserve = 200 << 20
+
+fn set_free_bytes(bytes: Int) {
+  main_host().edit_disk(disk => { disk.free_bytes = bytes })
+}
+
+fn free_bytes() -> Int { main_host().edit_disk(disk => disk.free_bytes) }
+
+test "two uploads at once don't both get the disk's last room for a scan" {
+  with_server(() => {
+    ada = admin()
+    audit = new_audit(ada)
+    for i in 0..2 { add_batch(ada, audit, "P{i}", 10) }
+    set_free_bytes(reserve + 150_000)
+    statuses = simulate(only: [], () => {
+      tasks.map_index(2, i => upload_scan(ada, audit, "P{i}", "{i}".repeat(100_000)).status())
+    })
+
+    expect statuses.count(status => status == 200) <= 1 and free_bytes() >= reserve
+  })
+}
