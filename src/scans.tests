@@ -273,3 +273,37 @@ test "two uploads at once don't both get the disk's last room for a scan" {
     expect statuses.count(status => status == 200) <= 1 and free_bytes() >= reserve
   })
 }
+
+// Sizes are in these units, so that what the store itself writes meanwhile doesn't count.
+const unit = 20_000
+
+type ScanUnits = Int where 1 <= it <= 3
+
+test "uploads at once never touch the disk's reserve, and only those that don't fit are refused" (
+  sizes: [ScanUnits; 4],
+) {
+  set_time_limit(120s)
+  with_server(() => {
+    ada = admin()
+    audit = new_audit(ada)
+    for i in 0..4 { add_batch(ada, audit, "P{i}", 10) }
+    scans = List.filled_by(4, i => "{i}".repeat(sizes[i] * unit))
+
+    // There's room for any one of them, and never for all.
+    set_free_bytes(reserve + 3 * unit + unit / 2)
+    statuses = simulate(only: [], () => {
+      tasks.map_index(4, i => upload_scan(ada, audit, "P{i}", scans[i]).status())
+    })
+
+    left = free_bytes() - reserve
+    expect left >= 0
+    for i, scan in scans {
+      if statuses[i] == 200 {
+        expect ada.get("{audit}/batches/P{i}/scan").body == scan
+      } else {
+        expect statuses[i] == 507 and scan.size > left
+        expect count_files_containing(scan.first_bytes(unit)) == 0
+      }
+    }
+  })
+}
