@@ -11,6 +11,7 @@ import settings
 import sha256
 import unix
 import server/http { Request }
+import server/slots
 
 pub const max_scan_bytes = 64 << 20
 
@@ -57,20 +58,26 @@ pub fn save(scan: Scan, contents: [u8]) {
   }
 
   io.make_folders(folder())
-
-  // A file system that doesn't give its size reports 0 for everything.
-  if FileInfo.disk_space(folder()) is :ok(space) and space.total > 0 {
-    if space.available < contents.size + reserved_bytes {
-      fail error.new(507, "there's no room for more scans", code: "full")
-    }
-  }
-
   scans = io.Folder.open_to_edit(folder())
   options = file_changes.SaveOptions { overwrite: :anything }
   file_changes.with_uncommitted_file_in(scans, scan.sha256, options, pending => {
-    pending.file.write_at(0, contents) catch reason { fail scans.error(scan.sha256, reason) }
+    // Uploads take turns here, so that two can't count on the same room. Their syncs still overlap.
+    slots.run_when_free("scan room", () => 1, 20s, () => {
+      check_room(contents.size)
+      pending.file.write_at(0, contents) catch reason { fail scans.error(scan.sha256, reason) }
+    }) else fail error.new(503, "the disk is busy with other scans", code: "busy")
+
     pending.commit()
   })
+}
+
+fn check_room(size: Size) {
+  // A file system that doesn't give its size reports 0 for everything.
+  if FileInfo.disk_space(folder()) is :ok(space) and space.total > 0 {
+    if space.available < size + reserved_bytes {
+      fail error.new(507, "there's no room for more scans", code: "full")
+    }
+  }
 }
 
 // `expected` is none for a batch whose scan was never uploaded.

@@ -270,7 +270,7 @@ test "two uploads at once don't both get the disk's last room for a scan" {
       tasks.map_index(2, i => upload_scan(ada, audit, "P{i}", "{i}".repeat(100_000)).status())
     })
 
-    expect statuses.count(status => status == 200) <= 1 and free_bytes() >= reserve
+    expect statuses.sorted() == [200, 507] and free_bytes() >= reserve
   })
 }
 
