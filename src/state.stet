@@ -76,7 +76,12 @@ pub fn State.seeding(self, audit: Str) -> Seeding {
   @audit(audit).seeding else fail error.conflict("no seed has been entered yet", code: "no_seed")
 }
 
-pub fn State.manifest(self, audit: Str) -> Manifest { manifest_in(@batches, audit) }
+pub fn State.manifest(self, audit: Str) -> Manifest {
+  // The rules and the routes both call this, so they'd agree on a wrong manifest too.
+  claim identical(result, manifest_in(@batches, audit))
+
+  manifest_in(@batches, audit)
+}
 
 // This takes just the one table, so that a proof knows that editing another leaves it as it was.
 fn manifest_in(batches: Batches, audit: Str) -> Manifest {
