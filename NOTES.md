@@ -6,9 +6,20 @@
   counts draws, and a batch can be drawn more than once. Its paper is listed for retrieval once.
 - **Are observers the general public?** We took the safer reading: an observer needs an account.
 - **What does "damaged" cover?** Here it means that the stored file is no longer the one that was
-  uploaded. Nothing judges whether a picture is legible.
+  uploaded, or that the server can't read it, as after a restore with the wrong owner. Nothing
+  judges whether a picture is legible.
 - **May a scan be added after the freeze?** Here it may not, since it could be made to suit the
   draw. A batch that's frozen without a scan can still be drawn, and is then reported as missing.
+- **Should someone else confirm the seed?** Here one supervisor's word is taken for it. A supervisor
+  can try seeds offline until the sample misses a batch, or start several audits with one name and
+  announce the one that suits. Only observers who saw the dice, and noted the hash, can tell. The
+  same goes for a store that's restored or cut back to before its seed, which then takes another.
+- **May a box number be corrected after the freeze?** Here it may not, though no draw depends on it.
+  So a mistyped or moved box stays wrong on the retrieval list.
+- **May two batches have the same scan?** Here they may, so a clerk who uploads P1's sheet for P2
+  isn't warned, and it's called intact.
+- **How is an admin replaced?** Here one can be added, by starting with a new `ADMIN_NAME`, but never
+  removed. So a departed admin, or whoever has taken over the account, keeps its rights.
 
 ## Rules that must always hold
 1. The same manifest and seed always give the same draw, whatever order the batches came in.
@@ -34,9 +45,11 @@
   folder or a pipe has taken the file's name, the upload gets 503 until someone removes that.
 - An upload's body is the file itself. A piece of one (`Content-Range`) gets 400, and a form or a
   `Content-Encoding` gets 415.
-- No scan's file is ever deleted. An upload is refused if it would leave under 200 MiB of the disk.
+- No scan's file is ever deleted. An upload gets 507 if it would leave under 200 MiB of the disk,
+  even one that would mend a scan, and 503 if other uploads keep it from the disk for 20 s.
 - A seed's leading zeros count. Entering the same seed again changes nothing.
 - After a mistake in a frozen manifest or a seed, start a new audit. Observers can still see the
   first.
-- The admin comes from the server's settings, and can't make another. Removing an account leaves
-  what it entered.
+- The admin comes from the server's settings, and can't make another. `ADMIN_PASSWORD` is only read
+  when that admin is first added, so change it by `PUT /password`.
+- Removing an account leaves what it entered.

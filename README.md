@@ -54,7 +54,7 @@ Each role may also do what those above it may. `…` stands for `/audits/ID`.
 | clerk | `GET …/batches` | Pages of up to `limit` batches. Pass a page's `next` as `from` |
 | | `POST …/batches` | Adds a `batch` with its `ballots` and `box` |
 | | `PUT`, `DELETE …/batches/BATCH` | Corrects its `ballots` and `box`, or removes it |
-| | `PUT …/batches/BATCH/scan` | Uploads its scan, as the whole body |
+| | `PUT …/batches/BATCH/scan` | Uploads its scan. The body is the whole file, and not a form |
 | | `GET …/retrieval-list` | The selections by box. `?after_draw=N` leaves out what draws 1 to N selected |
 | supervisor | `POST /audits` | Starts an audit with a `name` |
 | | `POST …/freeze` | Freezes the manifest for good |
@@ -145,6 +145,9 @@ a sample is enlarged, its earlier draws are repeated, and it's left alone if one
 - That the routes for a manifest and a sample send what those functions return, the totals that
   `GET …` shows, and how each reply is written as JSON.
 - The text that's hashed for a draw, which a Python script compares with the method above.
+- That an upload is refused if its headers say that it's a piece of a file, a form or compressed.
+  To be sure that the right bytes arrived, compare the reply's `scan_sha256` with your file's.
+- That the same file mends a scan, and that uploads leave the disk's reserve alone.
 - Which file a scan is kept in, that an unreadable or longer one is called damaged, and the statuses
   of a refused download.
 - The order of the lists and of the sample's draws, and the `size` in each list.
