@@ -18,8 +18,8 @@
   So a mistyped or moved box stays wrong on the retrieval list.
 - **May two batches have the same scan?** Here they may, so a clerk who uploads P1's sheet for P2
   isn't warned, and it's called intact.
-- **How is an admin replaced?** Here one can be added, by starting with a new `ADMIN_NAME`, but never
-  removed. So a departed admin, or whoever has taken over the account, keeps its rights.
+- **How is an admin replaced?** Here one can be added, by starting with a new `ADMIN_NAME`, but
+  never removed. So a departed admin, or whoever has taken over the account, keeps its rights.
 
 ## Rules that must always hold
 1. The same manifest and seed always give the same draw, whatever order the batches came in.
@@ -36,8 +36,8 @@
 7. An audit is never renamed or deleted.
 
 ## Other rules
-- A batch's id is 1 to 64 ASCII letters, digits, `-`, `_` or `.`, starting with a letter or digit. Two
-  ids in an audit can't differ only in case.
+- A batch's id is 1 to 64 ASCII letters, digits, `-`, `_` or `.`, starting with a letter or digit.
+  Two ids in an audit can't differ only in case.
 - A box number is a whole number from 0 up. It isn't in the manifest, but is frozen with it.
 - A batch may have no ballots, but a manifest with none at all can't be frozen.
 - A scan may be in any format, but not empty. Before the freeze, a new upload replaces it. After
