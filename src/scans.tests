@@ -3,7 +3,6 @@ import gzip
 import io
 import multipart
 import tasks
-import zstd
 import server/scenarios {
   Reply, TestClient, count_files_containing, main_host, power_loss, remove_file, start, write_file,
 }
@@ -142,7 +141,7 @@ table SheetType | header: Str {
   archive       | "multipart/related; boundary=b"
 }
 
-type Coding = identity | gzip | zstd
+type Coding = identity | gzip | gzip_twice
 
 // Returns the reply, and whether the body that was sent is the file itself.
 fn send(clerk: TestClient, path: Str, sheet: Sheet, how: Sending) -> (Reply, Bool) {
@@ -161,7 +160,8 @@ fn send(clerk: TestClient, path: Str, sheet: Sheet, how: Sending) -> (Reply, Boo
 
     :compressed(:identity) => ("content-encoding", "identity", sheet)
     :compressed(:gzip) => ("content-encoding", "gzip", gzip.compress(sheet))
-    :compressed(:zstd) => ("content-encoding", "zstd", zstd.compress(sheet))
+    :compressed(:gzip_twice) =>
+      ("content-encoding", "gzip, gzip", gzip.compress(gzip.compress(sheet)))
   }
 
   (clerk.with_header(name, value).call_with_bytes("PUT", path, body), body == sheet)
