@@ -14,6 +14,18 @@ It listens on `HOST`:`PORT` (127.0.0.1:8080) and keeps everything in the folder 
 serve other machines, put it behind an HTTPS proxy and list its names in `HOSTS`. **Back up
 `DATA/scans` as plain files,** since a backup of the store leaves them out.
 
+## Replacing an admin
+1. Restart the server with a new `ADMIN_NAME` and `ADMIN_PASSWORD`. Choose a name that no account
+   has and no admin has ever had, or nobody is added.
+2. Log in as the new admin, and find the old one's `id` in `GET /accounts`.
+3. Send `DELETE /accounts/ID`. The old admin has every right until then. Afterward their tokens and
+   password don't work, even if their name is put back in the settings.
+4. Remove any other account whose password they may know, such as one that they made.
+
+An admin can remove only earlier admins, so nobody can remove the newest. Admins who were added by a
+version that couldn't remove them can't remove each other, so add one more to do it. If you restore
+a backup from before these steps, take them again.
+
 ## An audit from start to finish
 Here the admin plays every part.
 ```sh
@@ -60,7 +72,7 @@ Each role may also do what those above it may. `…` stands for `/audits/ID`.
 | | `POST …/freeze` | Freezes the manifest for good |
 | | `PUT …/seed` | Enters the `seed`, a string of 1 to 100 digits, for good |
 | | `PUT …/sample` | Draws or enlarges the sample, to `size` draws in all |
-| admin | `GET`, `POST /accounts`, `DELETE /accounts/ID` | An account takes a `name`, `password` and `role` |
+| admin | `GET`, `POST /accounts`, `DELETE /accounts/ID` | An account takes a `name`, `password` and `role`, which can't be `admin` |
 
 An audit holds up to 100,000 batches of 10,000,000 ballots, and 10,000 draws. A scan may be 64 MiB,
 and a request that handles one holds it in memory.

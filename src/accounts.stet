@@ -53,7 +53,7 @@ fn change_password(caller: SignedIn<Text>, request: Request, change: PasswordCha
 data NewAccount is Json { name: Text, password: Text, role: Role }
 
 fn create(admin: Admin, request: Request, new: NewAccount) -> Response {
-  // One admin can't remove another, so a second one could never be taken back.
+  // Otherwise a stolen account could make a later admin, and have that one remove the county's.
   error.check(new.role is not :admin, "an admin can only be added when the server starts")
   password = members.hash_password(new.password, database)
   database.write(request, admin, (_, tx) => {
@@ -69,7 +69,8 @@ fn list(_: Admin) -> AccountList {
   AccountList { accounts: database.members().list().items.map(member => view(member)) }
 }
 
-// What the member entered belongs to the county, so it stays.
+// What the member entered belongs to the county, so it stays. `as_staff` covers only lower ranks,
+// so an admin gets 403 for their own account or a later admin's.
 fn remove(admin: Admin, request: Request, member: Str) -> Response {
   database.write(request, admin, (_, tx) => {
     members.remove_account(edit tx, member, members.as_staff(admin), database)

@@ -1,5 +1,9 @@
-import server/scenarios { anonymous }
-import ./county { account_json, admin, hire, with_server }
+import tasks
+import server/scenarios { anonymous, power_loss, start }
+import ./county {
+  account_json, add_batch, admin, freeze, hire, new_audit, put_seed, seeded_audit, try_login,
+  with_server,
+}
 
 with scenarios
 
@@ -34,5 +38,98 @@ test "a member replaces the password that the admin chose" {
     expect anonymous().post("/login", "name=cal&password=cal+password", :form).status() == 401
     login = anonymous().post("/login", "name=cal&password=only+cal+knows", :form)
     expect login.text_at("role") == "clerk"
+  })
+}
+
+fn restart_with_admin(name: Str) {
+  start(["ADMIN_NAME={name}", "ADMIN_PASSWORD={name} password"])
+}
+
+fn account_path(name: Str) -> Text { "/accounts/{try_login(name).text_at("id")}" }
+
+test "a later admin removes an earlier one for good, and what that one entered keeps her name" {
+  with_server(() => {
+    ada = admin()
+    audit = seeded_audit(ada)
+
+    restart_with_admin("bea")
+    bea = county.log_in("bea")
+    for i, name in ["ada", "bea"] {
+      expect ada.get("/accounts").text_at("accounts.{i}.name") == name
+      expect bea.get("/accounts").text_at("accounts.{i}.role") == "admin"
+    }
+
+    expect ada.delete(account_path("bea")).status() == 403
+    expect bea.delete(account_path("bea")).status() == 403
+    expect bea.post("/accounts", account_json("abe", "admin")).status() == 400
+    expect bea.delete(account_path("ada")).status() == 204
+    expect ada.get("/audits").status() == 401 and try_login("ada").status() == 401
+    expect bea.get(audit).text_at("freeze.by") == "ada"
+    expect bea.get("{audit}/sample").text_at("seed_entered_by") == "ada"
+
+    power_loss()
+    for name in ["ada", "ADA"] {
+      restart_with_admin(name)
+      expect try_login(name).status() == 401 and try_login("bea").text_at("role") == "admin"
+      expect ada.get("/audits").status() == 401
+      expect bea.get("/accounts").int_at("accounts.size") == 1
+    }
+
+    restart_with_admin("cy")
+    expect bea.delete(account_path("cy")).status() == 403
+    expect county.log_in("cy").delete(account_path("bea")).status() == 204
+  })
+}
+
+test "an admin removes just the earlier ones, whichever name the server last started with" {
+  set_time_limit(120s)
+  names: List<Text> = ["ada", "zoe", "bea"]
+  (caller, target) = (each(0..3), each(0..3))
+  with_server(() => {
+    for name in ["zoe", "bea", "ada", "zoe"] { restart_with_admin(name) }
+    reply = county.log_in(names[caller]).delete(account_path(names[target]))
+    expect reply.status() == if target < caller { 204 } else { 403 }
+    expect try_login(names[target]).status() == if target < caller { 401 } else { 200 }
+  })
+}
+
+test "a new admin is still the newest after earlier ones have been removed" {
+  with_server(() => {
+    for name in ["bea", "cy"] { restart_with_admin(name) }
+    cy = county.log_in("cy")
+    for name in ["ada", "bea"] { expect cy.delete(account_path(name)).status() == 204 }
+    restart_with_admin("di")
+    expect cy.delete(account_path("di")).status() == 403
+    expect county.log_in("di").delete(account_path("cy")).status() == 204
+  })
+}
+
+test "the settings don't make an admin of an account that's there already" {
+  with_server(() => {
+    sue = hire("sue", "supervisor")
+    restart_with_admin("sue")
+    expect try_login("sue").text_at("role") == "supervisor"
+    expect sue.delete(account_path("ada")).status() == 403
+  })
+}
+
+test "when admins remove each other at once, the newest stays, and a refused seed isn't saved" {
+  with_server(() => {
+    ada = admin()
+    audit = new_audit(ada)
+    add_batch(ada, audit, "P1", 10)
+    expect freeze(ada, audit).status() == 200
+    restart_with_admin("bea")
+    (bea, adas, beas) = (county.log_in("bea"), account_path("ada"), account_path("bea"))
+    statuses = simulate(only: [], () => tasks.map_index(3, i => match i {
+      0 => bea.delete(adas).status()
+      1 => ada.delete(beas).status()
+      else => put_seed(ada, audit, "123").status()
+    }))
+
+    // Ada gets 401 once she has been removed.
+    expect statuses[0] == 204 and statuses[1] is 401 | 403 and statuses[2] is 200 | 401
+    expect bea.get("/accounts").int_at("accounts.size") == 1
+    expect bea.get("{audit}/sample").status() == if statuses[2] == 200 { 200 } else { 409 }
   })
 }

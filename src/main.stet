@@ -47,7 +47,8 @@ fn main() {
   // Check the settings first, since opening the data may upgrade it, and that can't be undone.
   http_config.validate(host)
   with saved_state.Store = database.open() {
-    members.add_admin_from_env("ADMIN_NAME", "ADMIN_PASSWORD", database, role: Role.admin.rank())
+    rank = access.rank_of_next_admin(database.members().list().items)
+    members.add_admin_from_env("ADMIN_NAME", "ADMIN_PASSWORD", database, role: rank)
     with settings.Given = settings.give(scan_files.Folder.open(database.upload_folder().path)) {
       cores.each(config.core_count(port), _ => {
         http.serve(
