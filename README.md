@@ -70,6 +70,7 @@ Each role may also do what those above it may. `…` stands for `/audits/ID`.
 | | `GET …/retrieval-list` | The selections by box. `?after_draw=N` leaves out what draws 1 to N selected |
 | supervisor | `POST /audits` | Starts an audit with a `name` |
 | | `POST …/freeze` | Freezes the manifest for good |
+| | `PUT …/batches/BATCH` | Corrects a `box` after the freeze. Send the frozen `ballots` with it |
 | | `PUT …/seed` | Enters the `seed`, a string of 1 to 100 digits, for good |
 | | `PUT …/sample` | Draws or enlarges the sample, to `size` draws in all |
 | admin | `GET`, `POST /accounts`, `DELETE /accounts/ID` | An account takes a `name`, `password` and `role`, which can't be `admin` |
@@ -115,7 +116,9 @@ heading and one line for each of them, and its hash is the SHA-256 of that.
 - No scan, or lack of one, changes what's drawn.
 
 **Proved of every route that writes,** and checked again on each write (src/state.stet):
-- A frozen audit's batches never change, and a freeze is never undone or redone.
+- No batch is added to a frozen audit or removed from it. Nothing of its batches changes but their
+  boxes, and only a supervisor or an admin changes those.
+- A freeze is never undone or redone.
 - A freeze has the hash and the ballot total of the batches that it froze.
 - The seed is entered once, and only after the freeze.
 - Draws are saved only in an audit that has a freeze and a seed. They're what the function that draws

@@ -32,6 +32,8 @@ pub type Clerk = verbs.HasRole<Text, 1>
 pub type Supervisor = verbs.HasRole<Text, 2>
 pub type Admin = http.Staff<Text>  // main sets `staff_role` to the admin's.
 
+pub fn may_correct_frozen_box(rank: Int) -> Bool { rank >= Role.supervisor.rank() }
+
 // An observer sees only the scans that this audit's sample has selected.
 pub fn may_see_scan(state: State, rank: Int, audit: Text, batch: Text) -> Bool {
   claim result

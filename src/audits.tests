@@ -59,7 +59,7 @@ test "a manifest with no ballots can't be frozen" {
   })
 }
 
-test "after the freeze, all that's accepted is the same scan again" {
+test "after the freeze the manifest takes no edit, but the same scan is accepted again" {
   with_server(() => {
     ada = admin()
     audit = new_audit(ada)

@@ -56,10 +56,15 @@ fn create(clerk: Clerk, request: Request, audit: Str, new: NewBatch) -> Response
 
 data Correction is Json { ballots: Ballots, box: BoxNumber }
 
+// A wrong box is usually found when it's opened, so a supervisor can correct that after the freeze.
 fn correct(clerk: Clerk, request: Request, audit: Str, batch: Str, new: Correction) -> Response {
-  database.write(request, clerk.caller, (state, _) => {
-    corrected = Batch { ..state.batch(audit, batch), ballots: new.ballots, box: new.box }
-    state.check_not_frozen(audit)
+  database.write(request, clerk.caller, (state, tx) => {
+    saved = state.batch(audit, batch)
+    if new.ballots != saved.ballots or not access.may_correct_frozen_box(tx.role) {
+      state.check_not_frozen(audit)
+    }
+
+    corrected = Batch { ..saved, ballots: new.ballots, box: new.box }
     state.batches.put((audit, batch), corrected)
     http.json_of(200, view(batch, corrected))
   })

@@ -1,6 +1,10 @@
+import json { Json }
 import tasks
-import server/scenarios
-import ./county { add_batch, admin, batch_json, hire, new_audit, with_server }
+import server/scenarios { TestClient, power_loss, start }
+import ./county {
+  add_batch, admin, batch_json, correct_batch, freeze, hash_of, hire, new_audit, put_seed, put_size,
+  upload_scan, with_server,
+}
 
 with scenarios
 
@@ -46,5 +50,98 @@ test "when clerks add one batch at the same time, in either case, only one succe
     })
 
     expect statuses.sorted() == [201, 409, 409]
+  })
+}
+
+// Its three draws are P1, P1 and P3, which are both in box 7.
+fn drawn_audit(ada: TestClient) -> Text {
+  audit = new_audit(ada)
+  for (id, ballots, box) in [("P1", 412, 7), ("P2", 95, 3), ("P3", 200, 7)] {
+    add_batch(ada, audit, id, ballots, box)
+    expect upload_scan(ada, audit, id, if id == "P2" { "sheet two" } else { "sheet one" }).status()
+      == 200
+  }
+
+  expect freeze(ada, audit).status() == 200
+  expect put_seed(ada, audit, "61542316425361425361").status() == 200
+  expect county.drawn_batches(put_size(ada, audit, 3)) == "P1 P1 P3"
+  audit
+}
+
+data Fetched is Json { batch: Text, draws: List<Int> }
+data BoxList is Json { box: Int, batches: List<Fetched> }
+data RetrievalList is Json { boxes: List<BoxList> }
+
+fn retrievals(staff: TestClient, audit: Str) -> List<Text> {
+  boxes = json.decode<RetrievalList>(staff.get("{audit}/retrieval-list").body).boxes
+  boxes.map(it => "{it.box}: {it.batches.map(one => "{one.batch} {one.draws}").join(", ")}")
+}
+
+fn observed(observer: TestClient, audit: Str) -> List<Text> {
+  ["", "/manifest", "/sample", "/selections", "/batches/P3/scan"].map(path => {
+    reply = observer.get("{audit}{path}")
+    expect reply.status() == 200
+    reply.body
+  })
+}
+
+test "a supervisor corrects a box after the draw, which staff see at once and observers never do" {
+  with_server(() => {
+    (sue, olga) = (hire("sue", "supervisor"), hire("olga", "observer"))
+    audit = drawn_audit(admin())
+    expect retrievals(sue, audit) == ["7: P1 [1, 2], P3 [3]"]
+    before = observed(olga, audit)
+
+    reply = correct_batch(sue, audit, "P3", 200, box: 2)
+    expect reply.status() == 200 and reply.int_at("box") == 2
+    expect reply.text_at("scan_sha256") == hash_of("sheet one")
+    for is_restarted in [false, true] {
+      if is_restarted {
+        power_loss()
+        start([])
+      }
+
+      expect sue.get("{audit}/batches").json_at("batches.2") == reply.body
+      expect retrievals(sue, audit) == ["2: P3 [3]", "7: P1 [1, 2]"]
+      expect observed(olga, audit) == before
+    }
+
+    expect put_size(sue, audit, 4).int_at("draws.size") == 4
+  })
+}
+
+test "any other correction after the freeze is refused, and leaves the box as it was" {
+  with_server(() => {
+    (ada, sue) = (admin(), hire("sue", "supervisor"))
+    (cal, olga) = (hire("cal", "clerk"), hire("olga", "observer"))
+    audit = drawn_audit(ada)
+    expect correct_batch(ada, audit, "P3", 200, box: 2).status() == 200
+    before = ada.get("{audit}/batches").body
+
+    for (staff, ballots, box) in [(sue, 201, 9), (ada, 199, 2), (cal, 200, 9), (cal, 200, 2)] {
+      reply = correct_batch(staff, audit, "P3", ballots, box)
+      expect reply.status() == 409 and reply.text_at("error") == "frozen"
+    }
+
+    expect correct_batch(olga, audit, "P3", 200, box: 9).status() == 403
+    expect correct_batch(sue, audit, "P3", 200, box: -1).status() == 400
+    expect correct_batch(sue, audit, "P4", 200, box: 9).status() == 404
+    expect correct_batch(sue, audit, "P3", 200, box: 2).status() == 200
+    expect ada.get("{audit}/batches").body == before
+  })
+}
+
+test "a box that's corrected while its scan is mended and the sample grows stays corrected" {
+  with_server(() => {
+    (ada, cal) = (admin(), hire("cal", "clerk"))
+    audit = drawn_audit(ada)
+    statuses = simulate(only: [], () => tasks.map_index(3, i => match i {
+      0 => upload_scan(cal, audit, "P3", "sheet one").status()
+      1 => correct_batch(ada, audit, "P3", 200, box: 2).status()
+      else => put_size(ada, audit, 4).status()
+    }))
+
+    expect statuses == [200, 200, 200]
+    expect ada.get("{audit}/batches").int_at("batches.2.box") == 2
   })
 }

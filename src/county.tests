@@ -43,6 +43,10 @@ pub fn add_batch(clerk: TestClient, audit: Str, id: Str, ballots: Int, box: Int 
   expect clerk.post("{audit}/batches", batch_json(id, ballots, box)).status() == 201
 }
 
+pub fn correct_batch(staff: TestClient, audit: Str, id: Str, ballots: Int, box: Int) -> Reply {
+  staff.put("{audit}/batches/{id}", json.object().put("ballots", ballots).put("box", box).finish())
+}
+
 pub fn upload_scan(clerk: TestClient, audit: Str, id: Str, contents: Str) -> Reply {
   clerk.call_with_bytes("PUT", "{audit}/batches/{id}/scan", contents)
 }

@@ -76,3 +76,23 @@ test "nothing that an observer is sent depends on a box number" {
     }
   })
 }
+
+test "nothing that an observer is sent shows whether a frozen batch's box was corrected" {
+  set_time_limit(5m)
+  two_worlds.run(with_server, worlds => {
+    (sue, olga) = (hire("sue", "supervisor"), hire("olga", "observer"))
+    audit = seeded_audit(sue)
+    expect put_size(sue, audit, 3).status() == 200
+    _ = worlds.secretly(
+      owner: sue,
+      outsiders: [olga, anonymous()],
+      () => sue.put("{audit}/batches/P3", `{"ballots":500,"box":4071}`),
+    )
+
+    expect olga.get("{audit}/batches/P3/scan").body == "sheet of P3"
+    for outsider in [olga, anonymous()] {
+      _ = outsider.put("{audit}/batches/P3", `{"ballots":500,"box":4071}`)
+      _ = outsider.delete("{audit}/batches/P3")
+    }
+  })
+}

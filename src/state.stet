@@ -146,13 +146,28 @@ pub State is saved_state.Stored {
     tx.guard_rule("a manifest's size is limited", within_limit, message: "The manifest is full.")
 
     // This looks at the audit after the change, so the one that freezes it can't edit a batch
-    // either.
+    // either. The box is left out, since it isn't in the manifest.
     only_while_open = batches.all_changes(before.batches, ((audit, _), old_batch, new_batch) => {
-      old_batch == new_batch or not after.is_frozen(audit)
+      if not after.is_frozen(audit) { return true }
+      match (old_batch, new_batch) {
+        (some(was), some(now)) => now == Batch { ..was, box: now.box }
+        else => old_batch == new_batch
+      }
     })
 
     kept_only_while_open = tx.keeps_rule("a frozen manifest never changes", only_while_open)
     proved require kept_only_while_open
+
+    moved_by_supervisor = batches.all_changes(
+      before.batches,
+      ((audit, _), old_batch, new_batch) => {
+        old_batch == new_batch or is_supervisor or not after.is_frozen(audit)
+      },
+    )
+
+    kept_moved_by_supervisor =
+      tx.keeps_rule("only a supervisor changes a frozen batch's box", moved_by_supervisor)
+    proved require kept_moved_by_supervisor
 
     freeze_is_final = audits.all_changes(before.audits, (_, old_audit, new_audit) => {
       old_audit?.freeze is none or old_audit?.freeze == new_audit?.freeze

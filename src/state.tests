@@ -62,14 +62,22 @@ test "a frozen manifest never changes" {
   frozen = frozen_state()
   changed = each(
     Batch { ..batch, ballots: 11 },
-    Batch { ..batch, box: 2 },
+    Batch { ..batch, ballots: 11, box: 2 },
     Batch { ..batch, scan: Scan.of("late") },
+    Batch { ..batch, scan: Scan.of("late"), box: 2 },
   )
 
   expect not is_allowed(frozen, :admin, state => state.batches.put(("a", "P1"), changed))
   expect not is_allowed(frozen, :admin, state => state.batches.put(("a", "P2"), batch))
   expect not is_allowed(frozen, :admin, state => state.batches.remove(("a", "P1")))
   expect is_allowed(open_state(), :admin, state => state.batches.put(("a", "P1"), changed))
+}
+
+test "only a supervisor changes a frozen batch's box" {
+  (role, moved) = (each(Role.all), Batch { ..batch, box: 2 })
+  is_saved = is_allowed(frozen_state(), role, state => state.batches.put(("a", "P1"), moved))
+  expect is_saved == (role is :supervisor | :admin)
+  expect is_allowed(open_state(), :clerk, state => state.batches.put(("a", "P1"), moved))
 }
 
 test "a freeze is never undone or redone" {
