@@ -5,7 +5,7 @@ import server/http { Created, Reply, Request, Response }
 import server/verbs { Verbs }
 import ./access { Clerk }
 import ./manifest { Ballots, BatchId }
-import ./state { Batch, BoxNumber, database }
+import ./state { Batch, BoxNumber, State, database }
 
 pub fn add_routes(edit router: http.Router<Text>) {
   router.read("GET /audits/:audit/batches", list)
@@ -14,11 +14,17 @@ pub fn add_routes(edit router: http.Router<Text>) {
   router.write("DELETE /audits/:audit/batches/:batch", remove)
 }
 
-data BatchView { batch: Text, ballots: Int, box: Int, scan_sha256: Text? }
+data BatchView { batch: Text, ballots: Int, box: Int, scan_sha256: Text?, same_scan_as: Text? }
 BatchView is Json { writes_null = true }
 
-fn view(id: Str, batch: Batch) -> BatchView {
-  BatchView { batch: id, ballots: batch.ballots, box: batch.box, scan_sha256: batch.scan?.sha256 }
+fn view(state: State, audit: Str, id: Str, batch: Batch) -> BatchView {
+  BatchView {
+    batch: id,
+    ballots: batch.ballots,
+    box: batch.box,
+    scan_sha256: batch.scan?.sha256,
+    same_scan_as: state.same_scan_as(audit, id),
+  }
 }
 
 type PageSize = Int where 1 <= it <= 1_000
@@ -31,7 +37,7 @@ fn list(_: Clerk, request: Request, audit: Str, wanted: Wanted) -> BatchPage {
   database.read(request, state => {
     _ = state.audit(audit)
     rows = state.batches.all().under(audit)
-    page = rows.page(wanted.from, wanted.limit, ((_, id), batch) => view(id, batch))
+    page = rows.page(wanted.from, wanted.limit, ((_, id), batch) => view(state, audit, id, batch))
     BatchPage { batches: page.items, next: page.next }
   })
 }
@@ -50,7 +56,7 @@ fn create(clerk: Clerk, request: Request, audit: Str, new: NewBatch) -> Response
     }
 
     state.batches.insert((audit, new.batch), batch)
-    Created(view(new.batch, batch)).respond()
+    Created(view(state, audit, new.batch, batch)).respond()
   })
 }
 
@@ -66,7 +72,7 @@ fn correct(clerk: Clerk, request: Request, audit: Str, batch: Str, new: Correcti
 
     corrected = Batch { ..saved, ballots: new.ballots, box: new.box }
     state.batches.put((audit, batch), corrected)
-    http.json_of(200, view(batch, corrected))
+    http.json_of(200, view(state, audit, batch, corrected))
   })
 }
 

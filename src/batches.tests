@@ -53,6 +53,67 @@ test "when clerks add one batch at the same time, in either case, only one succe
   })
 }
 
+data Warning is Json { same_scan_as: Text? }
+data Warnings is Json { batches: List<Warning> }
+
+// Each batch's `same_scan_as`, in the list's order.
+fn warnings(staff: TestClient, audit: Str) -> List<Text?> {
+  json.decode<Warnings>(staff.get("{audit}/batches").body).batches.map(it => it.same_scan_as)
+}
+
+// Returns the reply's `same_scan_as`, as JSON.
+fn upload_warning(staff: TestClient, audit: Str, id: Str, contents: Str) -> Text {
+  reply = upload_scan(staff, audit, id, contents)
+  expect reply.status() == 200
+  reply.json_at("same_scan_as")
+}
+
+test "a sheet that's used twice in one audit is accepted with a warning, for as long as it's so" {
+  with_server(() => {
+    (ada, cal) = (admin(), hire("cal", "clerk"))
+    audit = new_audit(ada)
+    for (id, ballots, box) in [("P1", 412, 7), ("P2", 95, 3), ("P3", 200, 7)] {
+      add_batch(cal, audit, id, ballots, box)
+    }
+
+    expect cal.get("{audit}/batches").json_at("batches.0.same_scan_as") == "null"
+    expect upload_warning(cal, audit, "P2", "sheet one") == "null"
+    expect upload_warning(cal, audit, "P3", "sheet one") == `"P2"`
+    expect upload_warning(cal, audit, "P1", "sheet one") == `"P2"`
+    expect warnings(cal, audit) == ["P2", "P1", "P1"]
+
+    expect upload_warning(cal, audit, "P2", "sheet two") == "null"
+    expect warnings(cal, audit) == ["P3", none, "P1"]
+
+    second = new_audit(ada)
+    for id in ["Q1", "Q2"] { add_batch(cal, second, id, 10) }
+    expect upload_warning(cal, second, "Q1", "sheet one") == "null"
+    expect upload_warning(cal, second, "Q2", "sheet one") == `"Q1"`
+    expect cal.delete("{second}/batches/Q1").status() == 204
+    expect warnings(cal, second) == [none]
+
+    expect freeze(ada, audit).status() == 200
+    power_loss()
+    start([])
+    expect cal.get("{audit}/batches?limit=1").text_at("batches.0.same_scan_as") == "P3"
+    expect upload_warning(cal, audit, "P3", "sheet one") == `"P1"`
+  })
+}
+
+test "when clerks upload one sheet for three batches at once, all but the first are warned" {
+  with_server(() => {
+    ada = admin()
+    audit = new_audit(ada)
+    for i in 0..3 { add_batch(ada, audit, "P{i}", 10) }
+    replies = simulate(only: [], () => {
+      tasks.map_index(3, i => upload_warning(ada, audit, "P{i}", "sheet"))
+    })
+
+    expect replies.count(reply => reply == "null") == 1
+    expect warnings(ada, audit) == ["P1", "P0", "P0"]
+  })
+}
+
 // Its three draws are P1, P1 and P3, which are both in box 7.
 fn drawn_audit(ada: TestClient) -> Text {
   audit = new_audit(ada)

@@ -16,7 +16,9 @@ pub fn add_routes(edit router: http.Router<Text>) {
   router.read("GET /audits/:audit/batches/:batch/scan", download)
 }
 
-data Receipt is Json { scan_sha256: Text, bytes: Int }
+// `same_scan_as` is only a warning, since one file might cover two batches.
+data Receipt { scan_sha256: Text, bytes: Int, same_scan_as: Text? }
+Receipt is Json { writes_null = true }
 
 // The file is saved before the row that names it, so a crash between the two only leaves a spare
 // file.
@@ -38,7 +40,8 @@ fn upload(clerk: Clerk, request: Request, audit: Str, batch: Str, body: http.Bod
   scan_files.save(scan, body.bytes)
   database.write(request, clerk.caller, (state, _) => {
     state.batches.put((audit, batch), with_scan(state, audit, batch, scan))
-    http.json_of(200, Receipt { scan_sha256: scan.sha256, bytes: scan.size })
+    same_scan_as = state.same_scan_as(audit, batch)
+    http.json_of(200, Receipt { scan_sha256: scan.sha256, bytes: scan.size, same_scan_as })
   })
 }
 

@@ -23,12 +23,16 @@ pub type BoxNumber = Int where it >= 0
 
 pub data Batch { ballots: Ballots, box: BoxNumber, scan: Scan? = none }
 
-// "P1" and "p1" would be one batch entered twice, which would double its chance.
-pub data BatchIndexes { id_in_lower_case: store.Index<(Text, Text)> }
+pub data BatchIndexes {
+  // "P1" and "p1" would be one batch entered twice, which would double its chance.
+  id_in_lower_case: store.Index<(Text, Text)>,
+  scan_sha256: store.Index<(Text, Text)>,
+}
 
 pub BatchIndexes is store.Indexes<(Text, Text), Batch> {
-  fn add_keys(edit self, key: (Text, Text), _batch: Batch) {
+  fn add_keys(edit self, key: (Text, Text), batch: Batch) {
     @id_in_lower_case.add_unique((key.0, key.1.lower_ascii()))
+    if batch.scan is some(scan) { @scan_sha256.add((key.0, scan.sha256)) }
   }
 }
 
@@ -57,6 +61,26 @@ pub const database = saved_state.Database<State>.new()
 pub fn State.audit(self, id: Str) -> Audit { error.found(@audits.get(id)) }
 
 pub fn State.batch(self, audit: Str, id: Str) -> Batch { error.found(@batches.get((audit, id))) }
+
+spec fn State.shares_scan(self, audit: Text, id: Text, other: Text) -> Bool {
+  other != id
+    and @batches.row((audit, id))?.scan is some(own)
+    and @batches.row((audit, other))?.scan?.sha256 == own.sha256
+}
+
+// The first other batch of this audit whose scan has the same hash.
+pub fn State.same_scan_as(self, audit: Text, id: Text) -> Text? {
+  claim if result is some(other) { @shares_scan(audit, id, other) }
+  claim every other: Text {
+    if @shares_scan(audit, id, other) { result is some(first) and first <= other }
+  }
+
+  scan = try @batches.get((audit, id))?.scan
+
+  // They come in the order of their ids, so however many there are, the first two will do.
+  sharing = @batches.all_with_key(it => it.scan_sha256, (audit, scan.sha256)).limit(2).keys()
+  sharing.first_where(key => key.1 != id)?.1
+}
 
 pub fn State.is_frozen(self, audit: Str) -> Bool {
   @audits.get(audit) is some(found) and found.freeze is not none
