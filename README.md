@@ -78,6 +78,11 @@ Each role may also do what those above it may. `…` stands for `/audits/ID`.
 An audit holds up to 100,000 batches of 10,000,000 ballots, and 10,000 draws. A scan may be 64 MiB,
 and a request that handles one holds it in memory.
 
+Two batches may have the same scan, since one file might cover both, but it's often a mistake. So an
+upload's reply and each listed batch have `same_scan_as`, which is the first other batch of the audit
+whose scan has the same hash, or null. `GET …` counts those as `batches_with_shared_scans`. **Look
+at that before the freeze,** since no new scan is accepted afterward.
+
 ## Repeating the draw
 The manifest lists the batches in the order of their ids' bytes. Number the ballots from 1, through
 the batches in that order. For draw `i`, from 1 up, read the SHA-256 of the text `SEED,i` as a

@@ -36,6 +36,7 @@ pub data AuditView {
   batches: Int,
   ballots: Int,
   batches_without_scans: Int,
+  batches_with_shared_scans: Int,
   freeze: FreezeView?,
 }
 
@@ -50,6 +51,7 @@ pub fn view(state: State, id: Str) -> AuditView {
     batches: manifest.entries.size,
     ballots: manifest.ballots(),
     batches_without_scans: manifest.entries.count(entry => entry.scan_sha256 is none),
+    batches_with_shared_scans: manifest.batches_with_shared_scans(),
     freeze: audit.freeze.map(it => FreezeView {
       manifest_sha256: it.manifest_sha256,
       by: it.by,

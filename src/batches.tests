@@ -68,6 +68,10 @@ fn upload_warning(staff: TestClient, audit: Str, id: Str, contents: Str) -> Text
   reply.json_at("same_scan_as")
 }
 
+fn shared_count(caller: TestClient, audit: Str) -> Int {
+  caller.get(audit).int_at("batches_with_shared_scans")
+}
+
 test "a sheet that's used twice in one audit is accepted with a warning, for as long as it's so" {
   with_server(() => {
     (ada, cal) = (admin(), hire("cal", "clerk"))
@@ -77,24 +81,27 @@ test "a sheet that's used twice in one audit is accepted with a warning, for as 
     }
 
     expect cal.get("{audit}/batches").json_at("batches.0.same_scan_as") == "null"
+    expect shared_count(cal, audit) == 0
     expect upload_warning(cal, audit, "P2", "sheet one") == "null"
     expect upload_warning(cal, audit, "P3", "sheet one") == `"P2"`
     expect upload_warning(cal, audit, "P1", "sheet one") == `"P2"`
-    expect warnings(cal, audit) == ["P2", "P1", "P1"]
+    expect warnings(cal, audit) == ["P2", "P1", "P1"] and shared_count(cal, audit) == 3
 
     expect upload_warning(cal, audit, "P2", "sheet two") == "null"
-    expect warnings(cal, audit) == ["P3", none, "P1"]
+    expect warnings(cal, audit) == ["P3", none, "P1"] and shared_count(cal, audit) == 2
 
     second = new_audit(ada)
     for id in ["Q1", "Q2"] { add_batch(cal, second, id, 10) }
     expect upload_warning(cal, second, "Q1", "sheet one") == "null"
     expect upload_warning(cal, second, "Q2", "sheet one") == `"Q1"`
     expect cal.delete("{second}/batches/Q1").status() == 204
-    expect warnings(cal, second) == [none]
+    expect warnings(cal, second) == [none] and shared_count(cal, second) == 0
 
-    expect freeze(ada, audit).status() == 200
+    frozen = freeze(ada, audit)
+    expect frozen.status() == 200 and frozen.int_at("batches_with_shared_scans") == 2
     power_loss()
     start([])
+    expect shared_count(hire("olga", "observer"), audit) == 2
     expect cal.get("{audit}/batches?limit=1").text_at("batches.0.same_scan_as") == "P3"
     expect upload_warning(cal, audit, "P3", "sheet one") == `"P1"`
   })

@@ -61,6 +61,19 @@ pub proof fn upload_order_is_ignored(a: [Entry], b: [Entry]) {
 
 pub fn Manifest.ballots(self) -> Int { @entries.sum(entry => entry.ballots) }
 
+pub fn Manifest.batches_with_shared_scans(self) -> Int {
+  claim result == @entries.count(entry => {
+    entry.scan_sha256 is not none and @entries.count(it => it.scan_sha256 == entry.scan_sha256) > 1
+  })
+
+  var uses = Map<Text, Int>()
+  for entry in @entries {
+    if entry.scan_sha256 is some(hash) { uses.increment(hash) }
+  }
+
+  @entries.count(entry => entry.scan_sha256 is some(hash) and uses.get(hash) != 1)
+}
+
 spec fn csv_line(entry: Entry) -> [u8] {
   hash = if entry.scan_sha256 is some(text) { text.bytes } else { [] }
   entry.batch.bytes + [','] + signed_decimal(entry.ballots) + [','] + hash + ['\n']

@@ -223,6 +223,9 @@ test "shared scans agree with a plain search, after any uploads and removals" (s
 
         expect state.same_scan_as(audit, id) == others.first()
       }
+
+      expect state.manifest(audit).batches_with_shared_scans()
+        == ids.count(id => state.same_scan_as(audit, id) is not none)
     }
   }
 }
