@@ -53,7 +53,9 @@ if __name__ == "__main__":
     with timed("restart and the rest"), Server():
         admin = Client(admin.token)
         observer = hire(admin, "observer")
-        assert observer.call("GET", audit)["batches"] == BATCHES
+        with timed("totals"):
+            totals = observer.call("GET", audit)
+        assert (totals["batches"], totals["batches_with_shared_scans"]) == (BATCHES, 0)
         assert len(admin.call("GET", f"{audit}/batches?limit=1000")["batches"]) == 1000
         with timed("repeat the draw"):
             draws, _ = check_sample(observer, audit)
@@ -63,6 +65,10 @@ if __name__ == "__main__":
         with timed("selections"):
             selections = observer.call("GET", f"{audit}/selections")["selections"]
         assert {(it["batch"], it["scan"]) for it in selections} == expected
+        moved, last_box = draws[0]["batch"], 2**63 - 1
+        with timed("correct a box"):
+            admin.call("PUT", f"{audit}/batches/{moved}", {"ballots": BALLOTS, "box": last_box})
         with timed("retrieval list"):
             boxes = admin.call("GET", f"{audit}/retrieval-list")["boxes"]
         assert {(it["batch"], it["scan"]) for box in boxes for it in box["batches"]} == expected
+        assert (boxes[-1]["box"], [it["batch"] for it in boxes[-1]["batches"]]) == (last_box, [moved])
