@@ -67,7 +67,11 @@ pub fn Manifest.batches_with_shared_scans(self) -> Int {
   })
 
   var uses = Map<Text, Int>()
-  for entry in @entries {
+  for at, entry in @entries {
+    invariant every hash: Text {
+      (uses.get(hash) else 0) == @entries[..at].count(it => it.scan_sha256 == hash)
+    }
+
     if entry.scan_sha256 is some(hash) { uses.increment(hash) }
   }
 
