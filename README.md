@@ -24,7 +24,16 @@ serve other machines, put it behind an HTTPS proxy and list its names in `HOSTS`
 
 An admin can remove only earlier admins, so nobody can remove the newest. Admins who were added by a
 version that couldn't remove them can't remove each other, so add one more to do it. If you restore
-a backup from before these steps, take them again.
+a backup from before these steps, take them again. Don't go back to such a version either, since the
+new admin couldn't log in to it.
+
+## After a restore
+A store that's restored or cut back to before an audit's seed has forgotten that seed, and will take
+any. Don't roll the dice again:
+1. Check that the `manifest_sha256` in `GET …` is the one that was read out. If the freeze was lost
+   too, first put back any lost batches and scans, and freeze again.
+2. Enter the announced seed, and then the announced size. That gives the same draws as before.
+3. Correct again any box whose correction was lost.
 
 ## An audit from start to finish
 Here the admin plays every part.
@@ -144,6 +153,14 @@ seed, and each saved draw once.
   observer may see exactly those whose batches have been drawn in that audit.
 - An upload changes no batch until the bytes that were sent have been saved in a file.
 
+**Proved of shared scans** (src/state.stet, src/manifest.stet): the function behind `same_scan_as`
+gives the first other batch of that audit with the same hash, and none only if there's no such batch.
+The one behind `batches_with_shared_scans` counts just the batches whose hash is in the manifest more
+than once.
+
+**Proved of admins** (src/access.stet): the rank that's worked out for a new admin is an admin's, and
+is above that of every account that it's worked out from. Removing them is only tested.
+
 **Proved of the two lists** (src/reports.stet), whenever one is sent:
 - The selections have every drawn batch once and no other, whatever became of its scan. Each has its
   own size, hash and draws, and the verdict on its own scan.
@@ -153,17 +170,18 @@ seed, and each saved draw once.
 **Proved of box numbers** (src/privacy.stet): changing one makes no difference to what's read, or
 refused, for an observer's six GET routes. That covers the functions that the routes call to read the
 stored data, so a new route has to be added to it. A test covers whole replies, and new routes: it
-compares all that an observer is sent by two servers that differ in one box number. Neither covers
-how long a reply takes.
+compares all that an observer is sent by two servers that differ in one box number, as it was entered
+or as it was corrected after the freeze. Neither covers how long a reply takes.
 
 **Checked at run time:** a scan is compared with its hash each time that it's sent or reported on.
 Each write is checked against its writer's role, and a manifest against its limit on batches. Before
 a sample is enlarged, its earlier draws are repeated, and it's left alone if one differs.
 
 **Only tested:**
-- That the routes save the batch, seed and size that were asked for, and accept a valid request.
-- That the routes for a manifest and a sample send what those functions return, the totals that
-  `GET …` shows, and how each reply is written as JSON.
+- That the routes save the batch, box, seed and size that were asked for, and accept a valid request.
+- That the routes send what the functions for a manifest, a sample and shared scans return, the other
+  totals that `GET …` shows, and how each reply is written as JSON.
+- That uploads and pages stay quick when 100,000 batches have one scan (slow/one_scan.py).
 - The text that's hashed for a draw, which a Python script compares with the method above.
 - That an upload is refused if its headers say that it's a piece of a file, a form or compressed.
   To be sure that the right bytes arrived, compare the reply's `scan_sha256` with your file's.
@@ -172,6 +190,8 @@ a sample is enlarged, its earlier draws are repeated, and it's left alone if one
   of a refused download.
 - The order of the lists and of the sample's draws, and the `size` in each list.
 - Signing in, and who may call each route.
+- That an admin can remove just the earlier ones, so that the newest stays, and that a removed one
+  can't log in or be brought back.
 - Races, crashes and failing disks.
 
 That SHA-256 favors no ballot, and that nobody can find two files with one hash, is assumed.
