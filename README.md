@@ -159,7 +159,7 @@ The one behind `batches_with_shared_scans` counts just the batches whose hash is
 than once.
 
 **Proved of admins** (src/access.stet): the rank that's worked out for a new admin is an admin's, and
-is above that of every account that it's worked out from. Removing them is only tested.
+is above that of every account that it's worked out from. Removing an admin is only tested.
 
 **Proved of the two lists** (src/reports.stet), whenever one is sent:
 - The selections have every drawn batch once and no other, whatever became of its scan. Each has its
