@@ -20,6 +20,13 @@ None.
    that.
 9. Correcting a box changes nothing that an observer is sent.
 10. No request removes the newest admin.
+11. A finding or a sign-off is never changed or removed, and a round's record stays the same, byte
+    for byte, whatever happens later.
+12. A sign-off accounts for every batch drawn by then, once.
+13. No batch is recorded as matching or differing unless its scan was intact when that was recorded.
+14. Nothing that an observer is sent depends on a note.
+15. Only staff add a finding, and only to a drawn batch. Only a supervisor adds a batch's second or
+    later finding, or signs off.
 
 ## Other rules
 - Draws are with replacement. So a sample's size counts draws, and a batch can be drawn more than
@@ -59,5 +66,16 @@ None.
   admin who is added now can remove them all. Every admin is listed as `admin`.
 - A removed admin's tokens and password stop working, and their name in the settings doesn't bring
   them back.
-- Removing an account leaves what it entered, with its name on what it froze or seeded. It also
-  leaves the accounts that it made.
+- Removing an account leaves what it entered, with its name on what it froze, seeded, found or signed
+  off. It also leaves the accounts that it made.
+- A note is kept as it was sent, and its 1,000 characters are Unicode code points. `matches` may have
+  one too, and a null note is the same as none.
+- A refused finding changes nothing. The refusals come in this order: 403 for an observer, 400 for a
+  bad body, 404 for an unknown audit or batch, and then 409 `not_drawn`, `already_checked` and
+  `scan_not_intact`.
+- A supervisor's finding is added even if it repeats the last, and calls for a new round too.
+- In the report, a batch's `draws` are the numbers of its draws, as in the selections. A total's
+  `draws` is a count.
+- A sign-off gets 409 `no_sample` whenever nothing has been drawn, even before the freeze or the
+  seed. Any result will do for it, so a signed-off audit may have batches that differ.
+- Correcting a box, or losing or mending a scan, changes neither the report nor `signed_off`.
