@@ -34,6 +34,8 @@ pub type Admin = http.Staff<Text>  // main sets `staff_role` to the admin's.
 
 pub fn may_correct_frozen_box(rank: Int) -> Bool { rank >= Role.supervisor.rank() }
 
+pub fn may_add_later_finding(rank: Int) -> Bool { rank >= Role.supervisor.rank() }
+
 // An observer sees only the scans that this audit's sample has selected.
 pub fn may_see_scan(state: State, rank: Int, audit: Text, batch: Text) -> Bool {
   claim result
@@ -41,5 +43,5 @@ pub fn may_see_scan(state: State, rank: Int, audit: Text, batch: Text) -> Bool {
       state.draws.row((audit, number)) is some(draw) and draw.batch == batch
     })
 
-  rank >= Role.clerk.rank() or state.draws.count_by(it => it.batch, (audit, batch)) > 0
+  rank >= Role.clerk.rank() or state.is_drawn(audit, batch)
 }

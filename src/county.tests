@@ -86,6 +86,18 @@ pub fn seeded_audit(supervisor: TestClient, order: [Int] = [0, 1, 2, 3, 4]) -> T
   audit
 }
 
+pub fn drawn_audit(supervisor: TestClient, size: Int) -> Text {
+  audit = seeded_audit(supervisor)
+  expect put_size(supervisor, audit, size).status() == 200
+  audit
+}
+
+pub fn add_finding(staff: TestClient, audit: Str, id: Str, found: Str, note: Str? = none) -> Reply {
+  var body = json.object().put("result", found)
+  if note is some(text) { body = body.put("note", text) }
+  staff.post("{audit}/batches/{id}/findings", body.finish())
+}
+
 data Drawn is Json { batch: Text }
 data Sample is Json { draws: List<Drawn> }
 

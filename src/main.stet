@@ -13,6 +13,7 @@ import ./access { Role }
 import ./accounts
 import ./audits
 import ./batches
+import ./findings
 import ./privacy
 import ./reports
 import ./samples
@@ -27,6 +28,7 @@ fn add_routes(edit router: http.Router<Text>) {
   scans.add_routes(edit router)
   samples.add_routes(edit router)
   reports.add_routes(edit router)
+  findings.add_routes(edit router)
   router.health("/healthz", () => true)
 }
 

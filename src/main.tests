@@ -4,8 +4,8 @@ import server/request_search
 import server/scenarios { anonymous }
 import server/two_worlds
 import ./county {
-  add_batch, batch_json, freeze, hire, new_audit, put_seed, put_size, seeded_audit, upload_scan,
-  with_server,
+  add_batch, add_finding, batch_json, drawn_audit, freeze, hire, new_audit, put_seed, put_size,
+  seeded_audit, upload_scan, with_server,
 }
 
 with scenarios
@@ -19,7 +19,9 @@ fn set_up_county(name: Str) -> Customer {
   open = new_audit(supervisor)
   add_batch(clerk, open, "P1", 10)
   expect upload_scan(clerk, open, "P1", "sheet of {name}").status() == 200
-  expect put_size(supervisor, seeded_audit(supervisor), 2).status() == 200
+  drawn = drawn_audit(supervisor, 2)
+  expect add_finding(clerk, drawn, "P3", "matches").status() == 201
+  expect add_finding(supervisor, drawn, "P0", "differs", "note of {name}").status() == 201
 
   Customer {
     people: [supervisor, clerk, observer],
@@ -29,6 +31,7 @@ fn set_up_county(name: Str) -> Customer {
       (clerk, "POST PUT PATCH DELETE /audits/* except /audits/:audit/batches/*"),
       (observer, "POST PUT PATCH DELETE /audits/*"),
       (observer, "GET /audits/:audit/batches"),
+      (observer, "GET /audits/:audit/batches/:batch/findings"),
       (observer, "GET /audits/:audit/retrieval-list"),
     ],
   }

@@ -4,7 +4,7 @@ import json { Json }
 import server/http { Request, SignedIn }
 import server/verbs { Verbs }
 import ./access { Clerk }
-import ./scan_files { Scan }
+import ./scan_files { Scan, ScanStatus }
 import ./state { Draws, State, database }
 
 pub fn add_routes(edit router: http.Router<Text>) {
@@ -95,9 +95,6 @@ pub fn sample_size(state: State, audit: Str) -> Int {
   state.draws.count_under(audit)
 }
 
-type ScanStatus = intact | missing | damaged
-ScanStatus is Json
-
 data Selection { batch: Text, ballots: Int, draws: List<Int>, scan: ScanStatus, scan_sha256: Text? }
 Selection is Json { writes_null = true }
 
@@ -133,11 +130,7 @@ fn inspect(request: Request, selected: Selected) -> Selection {
     batch: selected.id,
     ballots: selected.ballots,
     draws: selected.draws,
-    scan: match scan_files.read(request, selected.scan) {
-      :intact(_) => :intact
-      :missing => :missing
-      :damaged => :damaged
-    },
+    scan: scan_files.read(request, selected.scan).status(),
     scan_sha256: selected.scan?.sha256,
   }
 }

@@ -7,6 +7,7 @@ import codec
 import error
 import file_changes { PendingFile }
 import io
+import json { Json }
 import settings
 import sha256
 import unix
@@ -34,6 +35,17 @@ pub fn Scan.of(contents: [u8]) -> Scan {
 }
 
 pub type Reading = intact(List<u8>) | missing | damaged
+
+pub type ScanStatus = intact | missing | damaged
+pub ScanStatus is Json
+
+pub fn Reading.status(self) -> ScanStatus {
+  match self {
+    :intact(_) => :intact
+    :missing => :missing
+    :damaged => :damaged
+  }
+}
 
 // main opens this, and gives it to the functions below.
 pub type Folder { path: Path }

@@ -1,11 +1,12 @@
 // The stored data, and the rules that every change to it has to pass.
 import error
+import json { Json }
 import server/saved_state { Tx }
 import server/store
 import ./access { Role }
 import ./draw { Draw, SampleSize, Seed, max_draws }
 import ./manifest { Ballots, Entry, Manifest, max_batches }
-import ./scan_files { Scan }
+import ./scan_files { Scan, ScanStatus }
 
 pub type AuditName = Text where not it.is_blank() and it.char_count() <= 200
 
@@ -42,6 +43,24 @@ pub DrawIndexes is store.Indexes<(Text, Int), Draw> {
   fn add_keys(edit self, key: (Text, Int), draw: Draw) { @batch.add((key.0, draw.batch)) }
 }
 
+// What a check of the paper showed. Comparing it with the scan takes an intact one.
+pub table Result  | needs_intact_scan: Bool {
+  matches         | true
+  differs         | true
+  paper_not_found | false
+  scan_unusable   | false
+}
+
+pub Result is Json
+
+// A note may name a box, so it's only for staff.
+pub type Note = Text
+  where not it.is_blank() and it.char_count() <= 1_000,
+    "can't be blank or have over 1,000 characters"
+
+// `scan` is how the batch's scan was when this was recorded.
+pub data Finding { result: Result, note: Note?, by: Text, at: Moment, scan: ScanStatus }
+
 type Batches = store.Table<(Text, Text), Batch, store.InMemory, BatchIndexes>
 pub type Draws = store.Table<(Text, Int), Draw, store.InMemory, DrawIndexes>
 
@@ -52,6 +71,8 @@ pub type State {
   // By audit and the draw's number, from 1. They could be worked out again, but are kept as a
   // record.
   pub draws: store.Table<(Text, Int), Draw, store.InMemory, DrawIndexes> = store.Table(),
+  // By audit, batch id and the finding's number, from 1.
+  pub findings: store.Table<(Text, Text, Int), Finding> = store.Table(),
 }
 
 pub State is store.Tables
@@ -147,12 +168,23 @@ pub fn State.has_repeatable_draws(self, audit: Str, count: Int) -> Bool {
   every i, draw in repeated { @draws.get((audit, i + 1)) == draw }
 }
 
+pub fn State.is_drawn(self, audit: Text, batch: Text) -> Bool {
+  @draws.count_by(it => it.batch, (audit, batch)) > 0
+}
+
+// The finding that counts, and its number.
+pub fn State.latest_finding(self, audit: Text, batch: Text) -> (Int, Finding)? {
+  rows = @findings.all().under((audit, batch)).reversed().limit(1).to_list()
+  ((_, _, number), finding) = try rows.first()
+  (number, finding)
+}
+
 pub State is saved_state.Stored {
   keeps_members = true
 
   fn rules(before: State, after: State, edit tx: Tx) {
     // A new table won't compile until it's listed here.
-    State { audits, batches, draws } = after
+    State { audits, batches, draws, findings } = after
 
     is_supervisor = tx.role >= Role.supervisor.rank()
     by_supervisor = audits.all_changes(before.audits, (_, _, _) => is_supervisor)
@@ -241,5 +273,39 @@ pub State is saved_state.Stored {
     kept_are_repeatable =
       tx.keeps_rule("the saved draws are those of the frozen manifest and the seed", are_repeatable)
     proved require kept_are_repeatable
+
+    found_by_staff =
+      findings.all_changes(before.findings, (_, _, _) => tx.role >= Role.clerk.rank())
+    tx.guard_rule("only staff add a finding", found_by_staff)
+
+    findings_are_final = findings.all_old_rows(before.findings, _ => false)
+    kept_findings_are_final =
+      tx.keeps_rule("a finding is never changed or removed", findings_are_final)
+    proved require kept_findings_are_final
+
+    are_of_drawn = findings.all_changes(before.findings, ((audit, batch, _), _, _) => {
+      before.is_drawn(audit, batch)
+    })
+
+    kept_are_of_drawn = tx.keeps_rule("only a drawn batch gets a finding", are_of_drawn)
+    proved require kept_are_of_drawn
+
+    are_in_turn = findings.all_changes(before.findings, ((audit, batch, number), _, _) => {
+      (last, _) = before.latest_finding(audit, batch) else return number == 1
+      is_supervisor and last.checked_add(1) == number
+    })
+
+    kept_are_in_turn = tx.keeps_rule(
+      "a batch's first finding is 1, and only a supervisor adds the next",
+      are_in_turn,
+    )
+    proved require kept_are_in_turn
+
+    had_scans = findings.all_changes(before.findings, (_, _, finding) => {
+      finding?.result is not some(:matches | :differs) or finding?.scan is some(:intact)
+    })
+
+    kept_had_scans = tx.keeps_rule("only an intact scan matches or differs", had_scans)
+    proved require kept_had_scans
   }
 }

@@ -229,3 +229,59 @@ test "shared scans agree with a plain search, after any uploads and removals" (s
     }
   }
 }
+
+const finding = Finding {
+  result: :matches,
+  note: none,
+  by: "ann",
+  at: Moment.epoch(),
+  scan: :intact,
+}
+
+fn drawn_state() -> State {
+  var state = seeded_state()
+  state.draws.put(("a", 1), first_draw)
+  state
+}
+
+fn checked_state() -> State {
+  var state = drawn_state()
+  state.findings.put(("a", "P1", 1), finding)
+  state
+}
+
+fn may_add(before: State, role: Role, key: (Text, Text, Int), added: Finding = finding) -> Bool {
+  is_allowed(before, role, state => state.findings.put(key, added))
+}
+
+test "staff add a batch's first finding, and only a supervisor a later one" {
+  role = each(Role.all)
+  expect may_add(drawn_state(), role, ("a", "P1", 1)) == (role is not :observer)
+  expect may_add(checked_state(), role, ("a", "P1", 2)) == (role is :supervisor | :admin)
+}
+
+test "a finding is never changed or removed" {
+  key: (Text, Text, Int) = ("a", "P1", 1)
+  reworded = Finding { ..finding, note: "On second thought" }
+  rule = "a finding is never changed or removed"
+  expect broken_rule(checked_state(), :admin, state => state.findings.put(key, reworded)) == rule
+  expect broken_rule(checked_state(), :admin, state => state.findings.remove(key)) == rule
+}
+
+test "a finding is for a batch that its own audit has drawn, and has the next number" {
+  expect not may_add(seeded_state(), :admin, ("a", "P1", 1))
+  expect not may_add(drawn_state(), :admin, ("b", "P1", 1))
+  for number in [0, 2] {
+    expect not may_add(drawn_state(), :admin, ("a", "P1", number))
+  }
+
+  for number in [0, 3] {
+    expect not may_add(checked_state(), :admin, ("a", "P1", number))
+  }
+}
+
+test "only an intact scan matches or differs" {
+  added = Finding { ..finding, result: each(Result.all), note: "why", scan: each(ScanStatus.all) }
+  expect may_add(drawn_state(), :admin, ("a", "P1", 1), added)
+    == (added.scan is :intact or added.result is :paper_not_found | :scan_unusable)
+}
