@@ -149,8 +149,12 @@ fn selections(_: SignedIn<Text>, request: Request, audit: Str) -> SelectionList 
   SelectionList { size, selections: inspect_all(request, selected) }
 }
 
-// After a sample is enlarged, pass its earlier size to leave out what has been fetched already.
-data Wanted is http.Query { after_draw: Size = 0 }
+data Wanted is http.Query {
+  // After a sample is enlarged, pass its earlier size to leave out what has been fetched already.
+  after_draw: Size = 0,
+  // Leaves out the batches that have a finding.
+  unchecked: Bool = false,
+}
 
 data BoxList is Json { box: Int, batches: List<Selection> }
 data RetrievalList is Json { size: Int, boxes: List<BoxList> }
@@ -163,13 +167,19 @@ spec fn is_first_drawn_after(state: State, audit: Text, id: Text, after_draw: In
   }
 }
 
-fn to_fetch(state: State, audit: Text, after_draw: Int) -> List<Fetch> {
+spec fn is_wanted(state: State, audit: Text, id: Text, wanted: Wanted) -> Bool {
+  is_first_drawn_after(state, audit, id, wanted.after_draw)
+    and (not wanted.unchecked
+      or every number: Int { state.findings.row((audit, id, number)) is none })
+}
+
+fn to_fetch(state: State, audit: Text, wanted: Wanted) -> List<Fetch> {
   // Each batch is under its own box, and no box is listed twice or for nothing.
   claim every fetch in result {
     every it in fetch.batches {
       is_selected(state, audit, it)
         and state.batches.row((audit, it.id))?.box == fetch.box
-        and is_first_drawn_after(state, audit, it.id, after_draw)
+        and is_wanted(state, audit, it.id, wanted)
     }
   }
 
@@ -178,22 +188,27 @@ fn to_fetch(state: State, audit: Text, after_draw: Int) -> List<Fetch> {
     fetch.batches.size > 0 and fetch.batches.all_distinct(it => it.id)
   }
 
-  // All that's left out is what an earlier draw had already selected.
+  // All that's left out is what an earlier draw had already selected, and on request what has a
+  // finding.
   claim every number: Int {
     if state.draws.row((audit, number)) is some(draw)
-        and is_first_drawn_after(state, audit, draw.batch, after_draw) {
+        and is_wanted(state, audit, draw.batch, wanted) {
       any fetch in result {
         any it in fetch.batches { it.id == draw.batch }
       }
     }
   }
 
-  wanted = selected_in(state, audit).filter(it => it.draws.all(draw => draw > after_draw))
-  prove every it in wanted {
-    is_selected(state, audit, it) and is_first_drawn_after(state, audit, it.id, after_draw)
+  listed = selected_in(state, audit).filter(it => {
+    it.draws.all(draw => draw > wanted.after_draw)
+      and (not wanted.unchecked or state.latest_finding(audit, it.id) is none)
+  })
+
+  prove every it in listed {
+    is_selected(state, audit, it) and is_wanted(state, audit, it.id, wanted)
   }
 
-  by_box(wanted.map(it => Boxed { box: box_of(state, audit, it.id), batch: it }))
+  by_box(listed.map(it => Boxed { box: box_of(state, audit, it.id), batch: it }))
 }
 
 fn box_of(state: State, audit: Str, id: Str) -> Int {
@@ -246,14 +261,13 @@ fn inspect_boxes(request: Request, fetches: [Fetch]) -> List<BoxList> {
 
 fn retrieval_list(_: Clerk, request: Request, audit: Str, wanted: Wanted) -> RetrievalList {
   claim if succeeds {
-    any to_fetch(_, of_audit, after_draw) returned fetches {
-      of_audit == audit and after_draw == wanted.after_draw and are_lists_of(result.boxes, fetches)
+    any to_fetch(_, of_audit, as_wanted) returned fetches {
+      of_audit == audit and as_wanted == wanted and are_lists_of(result.boxes, fetches)
     }
   }
 
-  (size, fetches) = database.read(request, state => {
-    (sample_size(state, audit), to_fetch(state, audit, wanted.after_draw))
-  })
+  (size, fetches) =
+    database.read(request, state => { (sample_size(state, audit), to_fetch(state, audit, wanted)) })
 
   RetrievalList { size, boxes: inspect_boxes(request, fetches) }
 }

@@ -1,7 +1,7 @@
 import server/scenarios { Reply, remove_file, write_file }
 import ./county {
-  admin, drawn_batches, hash_of, new_audit, put_size, scan_file, seeded_audit, upload_scan,
-  with_server,
+  add_finding, admin, drawn_audit, drawn_batches, hash_of, new_audit, put_size, scan_file,
+  seeded_audit, upload_scan, with_server,
 }
 
 with scenarios
@@ -80,5 +80,21 @@ test "a scan that's lost or damaged, before the draw or after, is reported and n
     expect upload_scan(ada, audit, "P0", "sheet of P0").status() == 200
     expect selections_in(ada.get("{audit}/selections"))
       == "P3 [1] missing, P0 [2] intact, P2 [3] intact, P4 [4] missing"
+  })
+}
+
+test "the retrieval list can leave out what has a finding, and the boxes that are then empty" {
+  with_server(() => {
+    ada = admin()
+    (audit, other) = (drawn_audit(ada, 6), drawn_audit(ada, 6))
+    list = "{audit}/retrieval-list"
+    whole = ada.get(list).body
+    expect add_finding(ada, audit, "P3", "matches").status() == 201
+    expect add_finding(ada, audit, "P2", "paper_not_found", "Not in box 9").status() == 201
+
+    expect boxes_in(ada.get("{list}?unchecked=true")) == ["2: P4 [4] missing", "10: P0 [2] intact"]
+    expect boxes_in(ada.get("{list}?unchecked=true&after_draw=2")) == ["2: P4 [4] missing"]
+    expect ada.get(list).body == whole and ada.get("{list}?unchecked=false").body == whole
+    expect ada.get("{other}/retrieval-list?unchecked=true").body == whole
   })
 }
