@@ -16,6 +16,7 @@ import ./batches
 import ./findings
 import ./privacy
 import ./reports
+import ./results
 import ./samples
 import ./scan_files
 import ./scans
@@ -29,6 +30,7 @@ fn add_routes(edit router: http.Router<Text>) {
   samples.add_routes(edit router)
   reports.add_routes(edit router)
   findings.add_routes(edit router)
+  results.add_routes(edit router)
   router.health("/healthz", () => true)
 }
 

@@ -1,0 +1,97 @@
+// The report of what the checks have found. Observers get it, so it has no box and no note. It
+// reads no scan: what it says of one is what each finding recorded.
+import json { Json }
+import server/http { Request, SignedIn }
+import server/verbs { Verbs }
+import ./reports { Selected }
+import ./scan_files { ScanStatus }
+import ./state { Result, State, database }
+
+pub fn add_routes(edit router: http.Router<Text>) { router.read("GET /audits/:audit/report", show) }
+
+pub data PublicFinding is Json {
+  finding: Int,
+  result: Result,
+  by: Text,
+  at: Moment,
+  scan: ScanStatus,
+}
+
+// Returns the batch's findings, oldest first.
+pub fn public_findings(state: State, audit: Text, batch: Text) -> List<PublicFinding> {
+  state.findings.all().under((audit, batch)).to_list().map((((_, _, number), it)) => {
+    PublicFinding { finding: number, result: it.result, by: it.by, at: it.at, scan: it.scan }
+  })
+}
+
+// Where a drawn batch stands, which is the result of its latest finding if it has one.
+pub type Standing = matches | differs | paper_not_found | scan_unusable | unchecked
+pub Standing is Json
+
+table standing_of(latest: Result?) -> Standing {
+  some(:matches)         => :matches
+  some(:differs)         => :differs
+  some(:paper_not_found) => :paper_not_found
+  some(:scan_unusable)   => :scan_unusable
+  none                   => :unchecked
+}
+
+pub data BatchReport is Json {
+  batch: Text,
+  ballots: Int,
+  draws: List<Int>,
+  result: Standing,
+  findings: List<PublicFinding>,
+}
+
+fn report_on(state: State, audit: Text, selected: Selected) -> BatchReport {
+  findings = public_findings(state, audit, selected.id)
+  BatchReport {
+    batch: selected.id,
+    ballots: selected.ballots,
+    draws: selected.draws,
+    result: standing_of(findings.last()?.result),
+    findings,
+  }
+}
+
+pub data Total is Json { batches: Int, draws: Int, ballots: Int }
+
+fn total_of(batches: [BatchReport], standing: Standing) -> Total {
+  own = batches.filter(it => it.result == standing)
+  Total {
+    batches: own.size,
+    draws: own.sum(it => it.draws.size),
+    ballots: own.sum(it => it.ballots),
+  }
+}
+
+pub data Totals is Json {
+  matches: Total,
+  differs: Total,
+  paper_not_found: Total,
+  scan_unusable: Total,
+  unchecked: Total,
+}
+
+fn totals_of(batches: [BatchReport]) -> Totals {
+  Totals {
+    matches: total_of(batches, :matches),
+    differs: total_of(batches, :differs),
+    paper_not_found: total_of(batches, :paper_not_found),
+    scan_unusable: total_of(batches, :scan_unusable),
+    unchecked: total_of(batches, :unchecked),
+  }
+}
+
+pub data Report is Json { size: Int, batches: List<BatchReport>, totals: Totals }
+
+pub fn report(state: State, audit: Text) -> Report {
+  size = reports.sample_size(state, audit)
+  batches = reports.selected_in(state, audit).map(it => report_on(state, audit, it))
+  Report { size, totals: totals_of(batches), batches }
+}
+
+fn show(_: SignedIn<Text>, request: Request, audit: Str) -> Report {
+  database.read(request, state => report(state, audit))
+}
