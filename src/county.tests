@@ -98,6 +98,10 @@ pub fn add_finding(staff: TestClient, audit: Str, id: Str, found: Str, note: Str
   staff.post("{audit}/batches/{id}/findings", body.finish())
 }
 
+pub fn sign_off(supervisor: TestClient, audit: Str) -> Reply {
+  supervisor.post("{audit}/sign-offs", "")
+}
+
 data Drawn is Json { batch: Text }
 data Sample is Json { draws: List<Drawn> }
 

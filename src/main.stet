@@ -20,6 +20,7 @@ import ./results
 import ./samples
 import ./scan_files
 import ./scans
+import ./sign_offs
 import ./state { database }
 
 fn add_routes(edit router: http.Router<Text>) {
@@ -31,6 +32,7 @@ fn add_routes(edit router: http.Router<Text>) {
   reports.add_routes(edit router)
   findings.add_routes(edit router)
   results.add_routes(edit router)
+  sign_offs.add_routes(edit router)
   router.health("/healthz", () => true)
 }
 

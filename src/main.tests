@@ -5,7 +5,7 @@ import server/scenarios { anonymous }
 import server/two_worlds
 import ./county {
   add_batch, add_finding, batch_json, drawn_audit, freeze, hire, new_audit, put_seed, put_size,
-  seeded_audit, upload_scan, with_server,
+  seeded_audit, sign_off, upload_scan, with_server,
 }
 
 with scenarios
@@ -22,6 +22,7 @@ fn set_up_county(name: Str) -> Customer {
   drawn = drawn_audit(supervisor, 2)
   expect add_finding(clerk, drawn, "P3", "matches").status() == 201
   expect add_finding(supervisor, drawn, "P0", "differs", "note of {name}").status() == 201
+  expect sign_off(supervisor, drawn).status() == 201
 
   Customer {
     people: [supervisor, clerk, observer],

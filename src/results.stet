@@ -5,6 +5,7 @@ import server/http { Request, SignedIn }
 import server/verbs { Verbs }
 import ./reports { Selected }
 import ./scan_files { ScanStatus }
+import ./sign_offs { SignOffView }
 import ./state { Result, State, database }
 
 pub fn add_routes(edit router: http.Router<Text>) { router.read("GET /audits/:audit/report", show) }
@@ -84,12 +85,25 @@ fn totals_of(batches: [BatchReport]) -> Totals {
   }
 }
 
-pub data Report is Json { size: Int, batches: List<BatchReport>, totals: Totals }
+pub data Report is Json {
+  size: Int,
+  batches: List<BatchReport>,
+  totals: Totals,
+  sign_offs: List<SignOffView>,
+  signed_off: Bool,
+}
 
 pub fn report(state: State, audit: Text) -> Report {
   size = reports.sample_size(state, audit)
   batches = reports.selected_in(state, audit).map(it => report_on(state, audit, it))
-  Report { size, totals: totals_of(batches), batches }
+  rounds = state.sign_offs.all().under(audit).to_list()
+  Report {
+    size,
+    totals: totals_of(batches),
+    batches,
+    sign_offs: rounds.map((((_, round), it)) => sign_offs.view(round, it)),
+    signed_off: state.current_sign_off(audit) is not none,
+  }
 }
 
 fn show(_: SignedIn<Text>, request: Request, audit: Str) -> Report {

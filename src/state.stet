@@ -6,6 +6,7 @@ import server/store
 import ./access { Role }
 import ./draw { Draw, SampleSize, Seed, max_draws }
 import ./manifest { Ballots, Entry, Manifest, max_batches }
+import ./record
 import ./scan_files { Scan, ScanStatus }
 
 pub type AuditName = Text where not it.is_blank() and it.char_count() <= 200
@@ -61,6 +62,9 @@ pub type Note = Text
 // `scan` is how the batch's scan was when this was recorded.
 pub data Finding { result: Result, note: Note?, by: Text, at: Moment, scan: ScanStatus }
 
+// `size` and `findings` are how many draws and findings the audit had then.
+pub data SignOff { size: Int, findings: Int, record_sha256: Text, by: Text, at: Moment }
+
 type Batches = store.Table<(Text, Text), Batch, store.InMemory, BatchIndexes>
 pub type Draws = store.Table<(Text, Int), Draw, store.InMemory, DrawIndexes>
 
@@ -73,6 +77,10 @@ pub type State {
   pub draws: store.Table<(Text, Int), Draw, store.InMemory, DrawIndexes> = store.Table(),
   // By audit, batch id and the finding's number, from 1.
   pub findings: store.Table<(Text, Text, Int), Finding> = store.Table(),
+  // By audit and round, from 1.
+  pub sign_offs: store.Table<(Text, Int), SignOff> = store.Table(),
+  // Each sign-off's CSV, under the same key. It's apart so that listing sign-offs doesn't copy it.
+  pub records: store.Table<(Text, Int), Text> = store.Table(),
 }
 
 pub State is store.Tables
@@ -179,12 +187,25 @@ pub fn State.latest_finding(self, audit: Text, batch: Text) -> (Int, Finding)? {
   (number, finding)
 }
 
+// Whether the audit has had no new draw or finding since. Neither is ever removed, so their counts
+// tell that, whatever the clock does.
+fn State.is_as_signed(self, audit: Text, sign_off: SignOff) -> Bool {
+  sign_off.size == @draws.count_under(audit) and sign_off.findings == @findings.count_under(audit)
+}
+
+// The last sign-off and its round, unless there has been a new draw or finding since.
+pub fn State.current_sign_off(self, audit: Text) -> (Int, SignOff)? {
+  round = @sign_offs.count_under(audit)
+  last = try @sign_offs.get((audit, round))
+  if @is_as_signed(audit, last) { (round, last) } else { none }
+}
+
 pub State is saved_state.Stored {
   keeps_members = true
 
   fn rules(before: State, after: State, edit tx: Tx) {
     // A new table won't compile until it's listed here.
-    State { audits, batches, draws, findings } = after
+    State { audits, batches, draws, findings, sign_offs, records } = after
 
     is_supervisor = tx.role >= Role.supervisor.rank()
     by_supervisor = audits.all_changes(before.audits, (_, _, _) => is_supervisor)
@@ -307,5 +328,35 @@ pub State is saved_state.Stored {
 
     kept_had_scans = tx.keeps_rule("only an intact scan matches or differs", had_scans)
     proved require kept_had_scans
+
+    signed_by_supervisor = sign_offs.all_changes(before.sign_offs, (_, _, _) => is_supervisor)
+    tx.guard_rule("only a supervisor signs off", signed_by_supervisor)
+
+    rounds_are_final = sign_offs.all_old_rows(before.sign_offs, _ => false)
+      and records.all_old_rows(before.records, _ => false)
+
+    kept_rounds_are_final =
+      tx.keeps_rule("a sign-off or its record is never changed or removed", rounds_are_final)
+    proved require kept_rounds_are_final
+
+    are_complete = sign_offs.all_changes(before.sign_offs, ((audit, round), _, added) => {
+      sign_off = added else return false
+      lines = record.lines_of(before, audit) else return false
+      csv = record.csv_of(lines)
+      round == before.sign_offs.count_under(audit) + 1
+        and sign_off.size > 0
+        and before.is_as_signed(audit, sign_off)
+        and after.is_as_signed(audit, sign_off)
+        and records.get((audit, round)) == csv
+        and sign_off.record_sha256 == record.hash(csv)
+    })
+
+    kept_are_complete =
+      tx.keeps_rule("a sign-off is the next round, and records every drawn batch", are_complete)
+    proved require kept_are_complete
+
+    are_signed = records.all_changes(before.records, (key, _, _) => sign_offs.has(key))
+    kept_are_signed = tx.keeps_rule("a record has a sign-off", are_signed)
+    proved require kept_are_signed
   }
 }

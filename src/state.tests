@@ -285,3 +285,56 @@ test "only an intact scan matches or differs" {
   expect may_add(drawn_state(), :admin, ("a", "P1", 1), added)
     == (added.scan is :intact or added.result is :paper_not_found | :scan_unusable)
 }
+
+const heading = "batch,ballots,scan_sha256,times_drawn,finding,result,scan\n"
+const first_record = "{heading}P1,10,,1,1,matches,intact\n"
+
+fn sign_off_of(csv: Str) -> SignOff {
+  SignOff { size: 1, findings: 1, record_sha256: record.hash(csv), by: "ann", at: Moment.epoch() }
+}
+
+fn sign(edit state: State, round: Int = 1, csv: Str = first_record) {
+  state.sign_offs.put(("a", round), sign_off_of(csv))
+  state.records.put(("a", round), csv)
+}
+
+test "only a supervisor signs off" {
+  role = each(Role.all)
+  is_saved = is_allowed(checked_state(), role, state => sign(edit state))
+  expect is_saved == (role is :supervisor | :admin)
+}
+
+test "a sign-off or its record is never changed or removed" {
+  var signed = checked_state()
+  sign(edit signed)
+  renamed = SignOff { ..sign_off_of(first_record), by: "bo" }
+  rule = "a sign-off or its record is never changed or removed"
+  expect broken_rule(signed, :admin, state => state.sign_offs.put(("a", 1), renamed)) == rule
+  expect broken_rule(signed, :admin, state => state.sign_offs.remove(("a", 1))) == rule
+  expect broken_rule(signed, :admin, state => state.records.put(("a", 1), heading)) == rule
+  expect broken_rule(signed, :admin, state => state.records.remove(("a", 1))) == rule
+}
+
+test "a sign-off is the next round, and records every drawn batch" {
+  (checked, right) = (checked_state(), sign_off_of(first_record))
+  expect not is_allowed(drawn_state(), :admin, state => sign(edit state))
+  expect not is_allowed(checked, :admin, state => sign(edit state, round: 2))
+  expect not is_allowed(checked, :admin, state => sign(edit state, csv: heading))
+  expect not is_allowed(checked, :admin, state => state.sign_offs.put(("a", 1), right))
+  expect not is_allowed(checked, :admin, state => state.records.put(("a", 1), first_record))
+
+  wrong = each(SignOff { ..right, size: 2 }, SignOff { ..right, findings: 2 }, sign_off_of(heading))
+  expect not is_allowed(checked, :admin, state => {
+    sign(edit state)
+    state.sign_offs.put(("a", 1), wrong)
+  })
+
+  // Its record would leave out a draw that's made in the same change.
+  for size in [1, 2] {
+    expect not is_allowed(checked, :admin, state => {
+      sign(edit state)
+      state.sign_offs.put(("a", 1), SignOff { ..right, size })
+      state.draws.put(("a", 2), second_draw)
+    })
+  }
+}
