@@ -69,6 +69,7 @@ test "nothing that an observer is sent depends on a box number" {
     for outsider in [olga, anonymous()] {
       _ = outsider.put("{audit}/batches/P2", `{"ballots":10,"box":3}`)
       _ = outsider.delete("{audit}/batches/P2")
+      _ = sign_off(outsider, audit)
     }
 
     if is_drawn {
@@ -94,9 +95,38 @@ test "nothing that an observer is sent shows whether a frozen batch's box was co
     )
 
     expect olga.get("{audit}/batches/P3/scan").body == "sheet of P3"
+    for id in ["P3", "P0", "P2"] {
+      expect add_finding(sue, audit, id, "matches").status() == 201
+    }
+
+    expect sign_off(sue, audit).status() == 201
+    expect olga.get("{audit}/sign-offs/1").status() == 200
     for outsider in [olga, anonymous()] {
       _ = outsider.put("{audit}/batches/P3", `{"ballots":500,"box":4071}`)
       _ = outsider.delete("{audit}/batches/P3")
+      _ = sign_off(outsider, audit)
+    }
+  })
+}
+
+test "nothing that an observer is sent depends on a note, or on whether there is one" {
+  set_time_limit(5m)
+  two_worlds.run(with_server, worlds => {
+    (sue, olga) = (hire("sue", "supervisor"), hire("olga", "observer"))
+    audit = drawn_audit(sue, 1)
+    _ = worlds.secretly_either(
+      owner: sue,
+      outsiders: [olga, anonymous()],
+      () => add_finding(sue, audit, "P3", "matches", "Found in box 4071"),
+      () => add_finding(sue, audit, "P3", "matches"),
+    )
+
+    expect sign_off(sue, audit).status() == 201
+    expect olga.get("{audit}/report").text_at("batches.0.result") == "matches"
+    expect olga.get("{audit}/sign-offs/1").status() == 200
+    for outsider in [olga, anonymous()] {
+      _ = add_finding(outsider, audit, "P3", "matches", "Found in box 4071")
+      _ = sign_off(outsider, audit)
     }
   })
 }
