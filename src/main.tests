@@ -125,6 +125,7 @@ test "nothing that an observer is sent depends on a note, or on whether there is
     expect olga.get("{audit}/report").text_at("batches.0.result") == "matches"
     expect olga.get("{audit}/sign-offs/1").status() == 200
     for outsider in [olga, anonymous()] {
+      _ = outsider.delete("{audit}/batches/P3")
       _ = add_finding(outsider, audit, "P3", "matches", "Found in box 4071")
       _ = sign_off(outsider, audit)
     }
