@@ -10,10 +10,11 @@ from contextlib import contextmanager
 from pathlib import Path
 
 sys.path.insert(0, str(Path(__file__).resolve().parent.parent / "test"))
-from support.observer import check_sample
+from support.observer import check_sample, check_sign_off
 from support.server import ADMIN, Client, Server, hire, log_in
 
 BATCHES, BALLOTS, DRAWS, CLERKS = 100_000, 10_000_000, 10_000, 8
+FINDING = {"result": "paper_not_found", "note": "\N{BALLOT BOX WITH BALLOT}" * 1000}
 
 
 @contextmanager
@@ -33,6 +34,12 @@ def upload(token, audit, first):
         batch = {"batch": batch_id(i), "ballots": BALLOTS, "box": i // 10}
         clerk.call("POST", f"{audit}/batches", batch, 201)
         clerk.call("PUT", f"{audit}/batches/{batch_id(i)}/scan", b"sheet %d" % i)
+
+
+def add_findings(token, audit, batches):
+    staff = Client(token)
+    for batch in batches:
+        staff.call("POST", f"{audit}/batches/{batch}/findings", FINDING, 201)
 
 
 if __name__ == "__main__":
@@ -72,3 +79,23 @@ if __name__ == "__main__":
             boxes = admin.call("GET", f"{audit}/retrieval-list")["boxes"]
         assert {(it["batch"], it["scan"]) for box in boxes for it in box["batches"]} == expected
         assert (boxes[-1]["box"], [it["batch"] for it in boxes[-1]["batches"]]) == (last_box, [moved])
+
+        drawn = [it["batch"] for it in selections]
+        shares = [drawn[i::CLERKS] for i in range(CLERKS)]
+        records = []
+        for _ in range(2):
+            with timed(f"{len(drawn)} findings"), ProcessPoolExecutor(CLERKS) as pool:
+                list(pool.map(add_findings, [admin.token] * CLERKS, [audit] * CLERKS, shares))
+            admin, observer = Client(admin.token), Client(observer.token)
+            with timed("what's left"):
+                assert admin.call("GET", f"{audit}/retrieval-list?unchecked=true")["boxes"] == []
+            with timed("sign off"):
+                admin.call("POST", f"{audit}/sign-offs", status=201)
+            with timed("report"):
+                assert observer.call("GET", f"{audit}/report")["signed_off"]
+            records.append(check_sign_off(observer, audit))
+
+    with Server():
+        observer = Client(observer.token)
+        with timed("both records, after a restart"):
+            assert [observer.call("GET", f"{audit}/sign-offs/{i}") for i in (1, 2)] == records

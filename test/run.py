@@ -4,7 +4,7 @@ import os
 import random
 from concurrent.futures import ThreadPoolExecutor
 
-from support.observer import check_sample, sha256
+from support.observer import check_sample, check_sign_off, sha256
 from support.server import ADMIN, Client, Server, hire, log_in
 
 rng = random.Random(1)
@@ -68,6 +68,14 @@ with Server() as server:
     boxes = clerk.call("GET", f"{audit}/retrieval-list")["boxes"]
     listed = [(box["box"], it["batch"]) for box in boxes for it in box["batches"]]
     assert listed == sorted((it["box"], it["batch"]) for it in batches if it["batch"] in selected)
+
+    for batch, scan in expected.items():
+        result = "matches" if scan == "intact" else "scan_unusable"
+        finding = {"result": result, "note": "Checked twice"}
+        assert clerk.call("POST", f"{audit}/batches/{batch}/findings", finding, 201)["scan"] == scan
+    supervisor.call("POST", f"{audit}/sign-offs", status=201)
+    check_sign_off(observer, audit)
+    supervisor.call("POST", f"{twin}/sign-offs", status=409)
 
     server.process.terminate()
     assert server.process.wait(10) == 0
