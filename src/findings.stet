@@ -38,7 +38,25 @@ fn view(number: Int, finding: Finding) -> FindingView {
 
 data NewFinding is Json { result: Result, note: Note? = none }
 
+spec fn was_read_as(audit: Str, batch: Str, status: ScanStatus) -> Bool {
+  any drawn_scan(_, of_audit, of_batch) returned own {
+    of_audit == audit and of_batch == batch and any scan_files.read(_, expected) returned reading {
+      expected == own
+        and (status, reading) is (:intact, :intact(_)) | (:missing, :missing) | (:damaged, :damaged)
+    }
+  }
+}
+
 fn create(clerk: Clerk, request: Request, audit: Str, batch: Str, new: NewFinding) -> Response {
+  // A finding has what was sent, and what this request's read of that batch's own scan found.
+  claim before add(_, _, to_audit, to_batch, added) {
+    to_audit == audit
+      and to_batch == batch
+      and added.result == new.result
+      and added.note == new.note
+      and was_read_as(audit, batch, added.scan)
+  }
+
   if new.result is not :matches {
     _ = error.check_field("note", new.note, "is needed unless the paper matches")
   }
@@ -54,6 +72,10 @@ fn create(clerk: Clerk, request: Request, audit: Str, batch: Str, new: NewFindin
 
 // Fails unless the batch has been drawn, and returns none if it has no scan.
 fn drawn_scan(state: State, audit: Text, batch: Text) -> Scan? {
+  spec row = state.batches.row((audit, batch))
+  claim succeeds == (row is not none and state.is_drawn(audit, batch))
+  claim if succeeds { result == row?.scan }
+
   scan = state.batch(audit, batch).scan
   if not state.is_drawn(audit, batch) {
     fail error.conflict("this batch hasn't been drawn", code: "not_drawn")

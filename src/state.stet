@@ -177,11 +177,22 @@ pub fn State.has_repeatable_draws(self, audit: Str, count: Int) -> Bool {
 }
 
 pub fn State.is_drawn(self, audit: Text, batch: Text) -> Bool {
+  claim result == any number: Int {
+    @draws.row((audit, number)) is some(draw) and draw.batch == batch
+  }
+
   @draws.count_by(it => it.batch, (audit, batch)) > 0
 }
 
 // The finding that counts, and its number.
 pub fn State.latest_finding(self, audit: Text, batch: Text) -> (Int, Finding)? {
+  claim if result is some((latest, found)) { @findings.row((audit, batch, latest)) == found }
+  claim every other: Int {
+    if @findings.row((audit, batch, other)) is not none {
+      result is some((latest, _)) and other <= latest
+    }
+  }
+
   rows = @findings.all().under((audit, batch)).reversed().limit(1).to_list()
   ((_, _, number), finding) = try rows.first()
   (number, finding)
