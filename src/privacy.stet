@@ -1,15 +1,26 @@
-// Proves that what an observer can read doesn't depend on any box number. Nothing calls this code.
+// Proves that what an observer can read doesn't depend on any box number or note. Nothing calls
+// this code.
 import error
 import ./audits { AuditList, AuditView }
 import ./manifest { Entry }
 import ./reports { Selected }
+import ./results { Report }
 import ./samples { SampleView }
 import ./scan_files { Scan }
 import ./scans
-import ./state { Batch, BoxNumber, State }
+import ./sign_offs
+import ./state { Batch, BoxNumber, Finding, Note, State }
 
 // Each GET that an observer may call. Add a case for each new one.
-pub type Get = audits | audit | manifest | sample | selections | scan(rank: Int, batch: Text)
+pub type Get =
+  | audits
+  | audit
+  | manifest
+  | sample
+  | selections
+  | scan(rank: Int, batch: Text)
+  | report
+  | record(round: Int)
 
 // All that the route reads from the stored data, or its refusal.
 type Outcome =
@@ -19,6 +30,8 @@ type Outcome =
   | sample(SampleView)
   | selections(Int, List<Selected>)
   | scan(Scan?)
+  | report(Report)
+  | record(Text)
   | refused(error.Error)
 
 fn read_for(state: State, get: Get, audit: Text) -> Outcome {
@@ -29,6 +42,8 @@ fn read_for(state: State, get: Get, audit: Text) -> Outcome {
     :sample => :sample(samples.view(state, audit))
     :selections => :selections(reports.sample_size(state, audit), reports.selected_in(state, audit))
     :scan(rank, batch) => :scan(scans.scan_to_send(state, rank, audit, batch))
+    :report => :report(results.report(state, audit))
+    :record(round) => :record(sign_offs.saved_record(state, audit, round))
   }
 }
 
@@ -51,21 +66,51 @@ pub fn box_changes_no_outcome(
   state.batches.put(moved, Batch { ..batch, box })
   proof same_manifest(old state, state, audit)
   proof same_selected(old state, state, audit)
+  proof same_report(old state, state, audit)
   after = outcome_of(state, get, audit)
   proof_only(identical(before, after))
 }
 
-spec fn differ_only_in_boxes(a: State, b: State) -> Bool {
-  identical(a.audits, b.audits) and identical(a.draws, b.draws) and every key: (Text, Text) {
-    match (a.batches.row(key), b.batches.row(key)) {
-      (some(x), some(y)) => x == Batch { ..y, box: x.box }
-      (x, y) => x is none and y is none
+// Nor does giving any finding any other note, or none.
+pub fn note_changes_no_outcome(
+  edit state: State,
+  get: Get,
+  audit: Text,
+  reworded: (Text, Text, Int),
+  note: Note?,
+) -> ProofOnly<Bool> fails nothing {
+  claim result
+
+  finding = state.findings.get(reworded) else return proof_only(true)
+  before = outcome_of(state, get, audit)
+  state.findings.put(reworded, Finding { ..finding, note })
+  proof same_manifest(old state, state, audit)
+  proof same_selected(old state, state, audit)
+  proof same_report(old state, state, audit)
+  after = outcome_of(state, get, audit)
+  proof_only(identical(before, after))
+}
+
+spec fn differ_only_in_secrets(a: State, b: State) -> Bool {
+  identical(a.audits, b.audits)
+    and identical(a.draws, b.draws)
+    and identical(a.sign_offs, b.sign_offs)
+    and every key: (Text, Text) {
+      match (a.batches.row(key), b.batches.row(key)) {
+        (some(x), some(y)) => x == Batch { ..y, box: x.box }
+        (x, y) => x is none and y is none
+      }
     }
-  }
+    and every key: (Text, Text, Int) {
+      match (a.findings.row(key), b.findings.row(key)) {
+        (some(x), some(y)) => x == Finding { ..y, note: x.note }
+        (x, y) => x is none and y is none
+      }
+    }
 }
 
 proof fn same_manifest(a: State, b: State, audit: Text) {
-  require differ_only_in_boxes(a, b)
+  require differ_only_in_secrets(a, b)
   claim identical(a.manifest(audit), b.manifest(audit))
 
   xs = a.manifest(audit).entries
@@ -74,8 +119,38 @@ proof fn same_manifest(a: State, b: State, audit: Text) {
 }
 
 proof fn same_selected(a: State, b: State, audit: Text) {
-  require differ_only_in_boxes(a, b)
+  require differ_only_in_secrets(a, b)
   claim if reports.selected_in(a, audit) returns xs and reports.selected_in(b, audit) returns ys {
     identical(xs, ys)
+  }
+}
+
+proof fn same_findings(
+  a: State,
+  b: State,
+  audit: Text,
+  batch: Text,
+  xs: [results.PublicFinding],
+  ys: [results.PublicFinding],
+) {
+  require differ_only_in_secrets(a, b)
+  require results.are_findings_of(a, audit, batch, xs), results.are_findings_of(b, audit, batch, ys)
+  claim identical(xs, ys)
+
+  same_members_sorted(xs, ys, (x, y) => x.finding < y.finding)
+}
+
+proof fn same_report(a: State, b: State, audit: Text) {
+  require differ_only_in_secrets(a, b)
+  claim if results.batches_in(a, audit) returns xs and results.batches_in(b, audit) returns ys {
+    identical(xs, ys)
+  }
+
+  same_selected(a, b, audit)
+  if results.batches_in(a, audit) returns xs and results.batches_in(b, audit) returns ys {
+    prove xs.size == ys.size
+    prove every i in 0..xs.size { identical(xs[i], ys[i]) } by {
+      same_findings(a, b, audit, xs[i].batch, xs[i].findings, ys[i].findings)
+    }
   }
 }

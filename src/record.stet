@@ -2,18 +2,53 @@
 // stored, so that not even a later release changes it.
 import codec
 import sha256
-import ./reports { Selected }
-import ./scan_files { ScanStatus }
+import ./reports { Selected, is_selected }
+import ./scan_files { ScanStatus, has_hash }
 import ./state { Result, State }
 
 // A drawn batch, with the number, result and scan of the finding that counts.
 pub data Line { batch: Selected, finding: Int, result: Result, scan: ScanStatus }
 
+spec fn has_latest_finding(state: State, audit: Text, line: Line) -> Bool {
+  state.findings.row((audit, line.batch.id, line.finding)) is some(finding)
+    and line.result == finding.result
+    and line.scan == finding.scan
+    and every later: Int {
+      if later > line.finding { state.findings.row((audit, line.batch.id, later)) is none }
+    }
+}
+
 // The record as it would be now, in the manifest's order. It's none while a drawn batch has no
 // finding.
 pub fn lines_of(state: State, audit: Text) -> List<Line>? {
+  // It has every drawn batch once, and no other.
+  claim if result is some(listed) {
+    listed.all_distinct(line => line.batch.id) and every line in listed {
+      is_selected(state, audit, line.batch) and has_latest_finding(state, audit, line)
+    }
+  }
+
+  claim every drawn_at: Int {
+    if result is some(listed) and state.draws.row((audit, drawn_at)) is some(draw) {
+      any line in listed { line.batch.id == draw.batch }
+    }
+  }
+
+  claim if result is some(listed) {
+    every j, later in listed {
+      every i in 0..j { listed[i].batch.id <= later.batch.id }
+    }
+  }
+
+  claim if result is none {
+    any drawn_at: Int {
+      state.draws.row((audit, drawn_at)) is some(draw) and state.is_unchecked(audit, draw.batch)
+    }
+  }
+
   var lines = List<Line>()
   for batch in reports.selected_in(state, audit) {
+    prove state.draws.row((audit, batch.draws[0]))?.batch == batch.id
     (number, finding) = try state.latest_finding(audit, batch.id)
     lines.push(Line { batch, finding: number, result: finding.result, scan: finding.scan })
   }
@@ -32,4 +67,8 @@ pub fn csv_of(lines: [Line]) -> Text {
   csv
 }
 
-pub fn hash(csv: Str) -> Text { codec.hex(sha256.sha256(csv)) }
+pub fn hash(csv: Str) -> Text {
+  claim has_hash(csv, result)
+
+  codec.hex(sha256.sha256(csv))
+}

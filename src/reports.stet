@@ -28,7 +28,7 @@ spec fn are_draws_of(draws: Draws, audit: Text, id: Text, numbers: [Int]) -> Boo
 }
 
 // It's a drawn batch, with its own size and scan, and just its own draws, each once.
-spec fn is_selected(state: State, audit: Text, it: Selected) -> Bool {
+pub spec fn is_selected(state: State, audit: Text, it: Selected) -> Bool {
   state.batches.row((audit, it.id)) is some(batch)
     and it.ballots == batch.ballots
     and it.scan == batch.scan
@@ -169,8 +169,7 @@ spec fn is_first_drawn_after(state: State, audit: Text, id: Text, after_draw: In
 
 spec fn is_wanted(state: State, audit: Text, id: Text, wanted: Wanted) -> Bool {
   is_first_drawn_after(state, audit, id, wanted.after_draw)
-    and (not wanted.unchecked
-      or every number: Int { state.findings.row((audit, id, number)) is none })
+    and (not wanted.unchecked or state.is_unchecked(audit, id))
 }
 
 fn to_fetch(state: State, audit: Text, wanted: Wanted) -> List<Fetch> {

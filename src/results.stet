@@ -3,10 +3,10 @@
 import json { Json }
 import server/http { Request, SignedIn }
 import server/verbs { Verbs }
-import ./reports { Selected }
+import ./reports { Selected, is_selected }
 import ./scan_files { ScanStatus }
 import ./sign_offs { SignOffView }
-import ./state { Result, State, database }
+import ./state { Finding, Result, State, database }
 
 pub fn add_routes(edit router: http.Router<Text>) { router.read("GET /audits/:audit/report", show) }
 
@@ -18,8 +18,37 @@ pub data PublicFinding is Json {
   scan: ScanStatus,
 }
 
-// Returns the batch's findings, oldest first.
+spec fn is_view_of(shown: PublicFinding, saved: Finding?) -> Bool {
+  saved is some(it)
+    and shown.result == it.result
+    and shown.by == it.by
+    and shown.at == it.at
+    and shown.scan == it.scan
+}
+
+// They're all of that batch's findings and no others, oldest first.
+pub spec fn are_findings_of(
+  state: State,
+  audit: Text,
+  batch: Text,
+  shown: [PublicFinding],
+) -> Bool {
+  every it in shown {
+    is_view_of(it, state.findings.row((audit, batch, it.finding)))
+  }
+    and every number: Int {
+      if state.findings.row((audit, batch, number)) is not none {
+        any it in shown { it.finding == number }
+      }
+    }
+    and every j, later in shown {
+      every i in 0..j { shown[i].finding < later.finding }
+    }
+}
+
 pub fn public_findings(state: State, audit: Text, batch: Text) -> List<PublicFinding> {
+  claim are_findings_of(state, audit, batch, result)
+
   state.findings.all().under((audit, batch)).to_list().map((((_, _, number), it)) => {
     PublicFinding { finding: number, result: it.result, by: it.by, at: it.at, scan: it.scan }
   })
@@ -37,6 +66,8 @@ table standing_of(latest: Result?) -> Standing {
   none                   => :unchecked
 }
 
+claim every found: Result { standing_of(found).name == found.name }
+
 pub data BatchReport is Json {
   batch: Text,
   ballots: Int,
@@ -45,7 +76,17 @@ pub data BatchReport is Json {
   findings: List<PublicFinding>,
 }
 
+spec fn is_report_on(state: State, audit: Text, shown: BatchReport, selected: Selected) -> Bool {
+  shown.batch == selected.id
+    and shown.ballots == selected.ballots
+    and shown.draws == selected.draws
+    and are_findings_of(state, audit, selected.id, shown.findings)
+    and shown.result == standing_of(shown.findings.last()?.result)
+}
+
 fn report_on(state: State, audit: Text, selected: Selected) -> BatchReport {
+  claim is_report_on(state, audit, result, selected)
+
   findings = public_findings(state, audit, selected.id)
   BatchReport {
     batch: selected.id,
@@ -54,6 +95,15 @@ fn report_on(state: State, audit: Text, selected: Selected) -> BatchReport {
     result: standing_of(findings.last()?.result),
     findings,
   }
+}
+
+// They're the same batches as in the selections, which are every drawn batch once.
+pub fn batches_in(state: State, audit: Text) -> List<BatchReport> {
+  spec selected = reports.selected_in(state, audit)
+  claim result.size == selected.size
+  claim every i, it in selected { is_report_on(state, audit, result[i], it) }
+
+  reports.selected_in(state, audit).map(it => report_on(state, audit, it))
 }
 
 pub data Total is Json { batches: Int, draws: Int, ballots: Int }
@@ -95,7 +145,7 @@ pub data Report is Json {
 
 pub fn report(state: State, audit: Text) -> Report {
   size = reports.sample_size(state, audit)
-  batches = reports.selected_in(state, audit).map(it => report_on(state, audit, it))
+  batches = batches_in(state, audit)
   rounds = state.sign_offs.all().under(audit).to_list()
   Report {
     size,
@@ -107,5 +157,7 @@ pub fn report(state: State, audit: Text) -> Report {
 }
 
 fn show(_: SignedIn<Text>, request: Request, audit: Str) -> Report {
+  claim scan_files.read never called
+
   database.read(request, state => report(state, audit))
 }

@@ -6,6 +6,7 @@ import server/verbs { Verbs }
 import ./access { Supervisor }
 import ./audits { caller_name }
 import ./record
+import ./scan_files
 import ./state { SignOff, State, database }
 
 pub fn add_routes(edit router: http.Router<Text>) {
@@ -21,6 +22,8 @@ pub fn view(round: Int, it: SignOff) -> SignOffView {
 
 // The record is written inside the change, so no draw or finding can slip in before the sign-off.
 fn create(supervisor: Supervisor, request: Request, audit: Str) -> Response {
+  claim scan_files.read never called
+
   database.write(request, supervisor.caller, (state, tx) => {
     _ = state.audit(audit)
     if state.current_sign_off(audit) is some((round, last)) {
@@ -50,6 +53,8 @@ fn add(edit state: State, audit: Text, by: Text, at: Moment) -> SignOffView {
 }
 
 fn download_record(_: SignedIn<Text>, request: Request, audit: Str, round: Int) -> Response {
+  claim scan_files.read never called
+
   csv = database.read(request, state => saved_record(state, audit, round))
   http.download("round-{round}.csv", csv.into_bytes())
 }

@@ -184,6 +184,10 @@ pub fn State.is_drawn(self, audit: Text, batch: Text) -> Bool {
   @draws.count_by(it => it.batch, (audit, batch)) > 0
 }
 
+pub spec fn State.is_unchecked(self, audit: Text, batch: Text) -> Bool {
+  every number: Int { @findings.row((audit, batch, number)) is none }
+}
+
 // The finding that counts, and its number.
 pub fn State.latest_finding(self, audit: Text, batch: Text) -> (Int, Finding)? {
   claim if result is some((latest, found)) { @findings.row((audit, batch, latest)) == found }
