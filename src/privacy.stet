@@ -84,7 +84,6 @@ pub fn note_changes_no_outcome(
   finding = state.findings.get(reworded) else return proof_only(true)
   before = outcome_of(state, get, audit)
   state.findings.put(reworded, Finding { ..finding, note })
-  proof same_manifest(old state, state, audit)
   proof same_selected(old state, state, audit)
   proof same_report(old state, state, audit)
   after = outcome_of(state, get, audit)
@@ -136,8 +135,6 @@ proof fn same_findings(
   require differ_only_in_secrets(a, b)
   require results.are_findings_of(a, audit, batch, xs), results.are_findings_of(b, audit, batch, ys)
   claim identical(xs, ys)
-
-  same_members_sorted(xs, ys, (x, y) => x.finding < y.finding)
 }
 
 proof fn same_report(a: State, b: State, audit: Text) {
@@ -146,9 +143,7 @@ proof fn same_report(a: State, b: State, audit: Text) {
     identical(xs, ys)
   }
 
-  same_selected(a, b, audit)
   if results.batches_in(a, audit) returns xs and results.batches_in(b, audit) returns ys {
-    prove xs.size == ys.size
     prove every i in 0..xs.size { identical(xs[i], ys[i]) } by {
       same_findings(a, b, audit, xs[i].batch, xs[i].findings, ys[i].findings)
     }

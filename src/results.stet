@@ -3,7 +3,7 @@
 import json { Json }
 import server/http { Request, SignedIn }
 import server/verbs { Verbs }
-import ./reports { Selected, is_selected }
+import ./reports { Selected }
 import ./scan_files { ScanStatus }
 import ./sign_offs { SignOffView }
 import ./state { Finding, Result, State, database }
