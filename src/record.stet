@@ -56,8 +56,21 @@ pub fn lines_of(state: State, audit: Text) -> List<Line>? {
   lines.sorted_by(line => line.batch.id[..])
 }
 
+const heading = "batch,ballots,scan_sha256,times_drawn,finding,result,scan\n"
+
+spec fn csv_line(line: Line) -> [u8] {
+  scan_hash = if line.batch.scan is some(scan) { scan.sha256.bytes } else { [] }
+  as_in_manifest =
+    line.batch.id.bytes + [','] + signed_decimal(line.batch.ballots) + [','] + scan_hash
+  numbers = signed_decimal(line.batch.draws.size) + [','] + signed_decimal(line.finding)
+  verdicts = line.result.name.bytes + [','] + line.scan.name.bytes
+  as_in_manifest + [','] + numbers + [','] + verdicts + ['\n']
+}
+
 pub fn csv_of(lines: [Line]) -> Text {
-  var csv: Text = "batch,ballots,scan_sha256,times_drawn,finding,result,scan\n"
+  claim result == heading.bytes + lines.flat_map(line => csv_line(line))
+
+  var csv: Text = heading
   for line in lines {
     batch = line.batch
     csv += "{batch.id},{batch.ballots},{batch.scan?.sha256 else ""},{batch.draws.size},"
