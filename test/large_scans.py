@@ -1,5 +1,5 @@
 #!/usr/bin/env python3
-"""Has several people upload, list and download scans of the largest size at once."""
+"""Has several people upload, list, download and check scans of the largest size at once."""
 import random
 from concurrent.futures import ThreadPoolExecutor
 
@@ -26,6 +26,11 @@ def observe(i):
     assert client.call("GET", f"{audit}/batches/P{i}/scan") == scan(i)
 
 
+def add_finding(i):
+    clerk = Client(admin.token)
+    clerk.call("POST", f"{audit}/batches/P{i}/findings", {"result": "matches"}, 201)
+
+
 with Server(), ThreadPoolExecutor(BATCHES) as pool:
     admin = log_in(ADMIN)
     observer = hire(admin, "observer")
@@ -43,3 +48,4 @@ with Server(), ThreadPoolExecutor(BATCHES) as pool:
     admin.call("PUT", f"{audit}/seed", {"seed": "1"})
     admin.call("PUT", f"{audit}/sample", {"size": 100})
     list(pool.map(observe, range(BATCHES)))
+    list(pool.map(add_finding, range(BATCHES)))
