@@ -3,7 +3,8 @@
 An HTTP service that stores election night tally scans against a manifest, and draws a repeatable
 sample of them to check against the paper. Clerks enter batches and upload scans. A supervisor
 freezes the manifest and enters a seed rolled with dice. Observers download the selected scans and
-repeat the draw, and staff get retrieval lists by box.
+repeat the draw, and staff get retrieval lists by box. Staff then record what the paper showed, a
+supervisor signs off each round, and observers get the outcome.
 
 ## Running it
 ```sh
@@ -12,7 +13,8 @@ ADMIN_NAME=ada ADMIN_PASSWORD='a long password' tmp/main
 ```
 It listens on `HOST`:`PORT` (127.0.0.1:8080) and keeps everything in the folder `DATA` (./data). To
 serve other machines, put it behind an HTTPS proxy and list its names in `HOSTS`. **Back up
-`DATA/scans` as plain files,** since a backup of the store leaves them out.
+`DATA/scans` as plain files,** since a backup of the store leaves them out. A version from before
+findings and sign-offs refuses data that has them.
 
 ## Replacing an admin
 1. Restart the server with a new `ADMIN_NAME` and `ADMIN_PASSWORD`. Choose a name that no account
@@ -34,6 +36,10 @@ any. Don't roll the dice again:
    too, first put back any lost batches and scans, and freeze again.
 2. Enter the announced seed, and then the announced size. That gives the same draws as before.
 3. Correct again any box whose correction was lost.
+
+Any restore also loses the findings and sign-offs that came after the backup. Enter them again, in
+their first order among the sample's sizes, and compare each `record_sha256` with the one that was
+read out. It will differ if a scan was lost or mended in between, so keep a copy of each record.
 
 ## An audit from start to finish
 Here the admin plays every part.
@@ -57,6 +63,15 @@ send PUT $AUDIT/sample '{"size": 5}'
 call $AUDIT/retrieval-list
 call $AUDIT/manifest > manifest.csv
 call $AUDIT/sample > sample.json
+
+send POST $AUDIT/batches/P1/findings '{"result": "matches"}'
+call "$AUDIT/retrieval-list?unchecked=true"   # P2 is left.
+send POST $AUDIT/batches/P2/findings '{"result": "scan_unusable", "note": "Never scanned"}'
+call -X POST $AUDIT/sign-offs   # Read out its record_sha256.
+
+call $AUDIT/report
+call $AUDIT/sign-offs/1 > round-1.csv
+sha256sum round-1.csv   # This is the hash that was read out.
 ```
 
 ## Routes
@@ -72,16 +87,20 @@ Each role may also do what those above it may. `…` stands for `/audits/ID`.
 | | `GET …/sample` | The seed, the manifest's hash and every draw |
 | | `GET …/selections` | Each selected batch, and whether its scan is `intact`, `missing` or `damaged` now |
 | | `GET …/batches/BATCH/scan` | A selected scan, or any for staff. 404 if it's missing, 409 if it's damaged |
+| | `GET …/report` | Each drawn batch's findings, their totals and the sign-offs. 409 `no_seed` before the seed |
+| | `GET …/sign-offs/ROUND` | That round's record, as CSV |
 | clerk | `GET …/batches` | Pages of up to `limit` batches. Pass a page's `next` as `from` |
 | | `POST …/batches` | Adds a `batch` with its `ballots` and `box` |
 | | `PUT`, `DELETE …/batches/BATCH` | Corrects its `ballots` and `box`, or removes it |
 | | `PUT …/batches/BATCH/scan` | Uploads its scan. The body is the whole file, and not a form |
-| | `GET …/retrieval-list` | The selections by box. `?after_draw=N` leaves out what draws 1 to N selected |
+| | `GET …/retrieval-list` | The selections by box. `?after_draw=N` leaves out what draws 1 to N selected, and `unchecked=true` what has a finding |
+| | `POST`, `GET …/batches/BATCH/findings` | Adds a finding with a `result` and a `note`, or lists them, oldest first |
 | supervisor | `POST /audits` | Starts an audit with a `name` |
 | | `POST …/freeze` | Freezes the manifest for good |
 | | `PUT …/batches/BATCH` | Corrects a `box` after the freeze. Send the frozen `ballots` with it |
 | | `PUT …/seed` | Enters the `seed`, a string of 1 to 100 digits, for good |
 | | `PUT …/sample` | Draws or enlarges the sample, to `size` draws in all |
+| | `POST …/sign-offs` | Signs off a round |
 | admin | `GET`, `POST /accounts`, `DELETE /accounts/ID` | An account takes a `name`, `password` and `role`, which can't be `admin` |
 
 An audit holds up to 100,000 batches of 10,000,000 ballots, and 10,000 draws. A scan may be 64 MiB,
@@ -91,6 +110,33 @@ Two batches may have the same scan, since one file might cover both, but it's of
 upload's reply and each listed batch have `same_scan_as`, which is the first other batch of the audit
 whose scan has the same hash, or null. `GET …` counts those as `batches_with_shared_scans`. **Look
 at that before the freeze,** since no new scan is accepted afterward.
+
+## Findings and sign-offs
+A finding's `result` is `matches`, `differs`, `paper_not_found` or `scan_unusable`. All but `matches`
+need a `note`, which can't be blank and has at most 1,000 characters. The service adds its number in
+that batch as `finding`, with `by`, `at`, and whether the `scan` was `intact`, `missing` or `damaged`
+then. The latest finding counts, and the earlier ones stay, even if the batch is drawn again.
+
+| A finding gets 409 | If |
+|-|-|
+| `not_drawn` | The batch hasn't been drawn |
+| `already_checked` | A clerk sends it for a batch that has one. Only a supervisor adds another |
+| `scan_not_intact` | It's `matches` or `differs`, and the scan is missing or damaged |
+
+The report has the sample's `size`, and its `batches` in the order of their first draws. Each has its
+`ballots`, `draws`, `findings` and latest `result`, or `unchecked`. It has no notes, since they may
+name boxes. `totals` gives the `batches`, `draws` and `ballots` of each result and of `unchecked`. A
+batch that's drawn twice counts as two draws, and its ballots count once. `sign_offs` are oldest
+first, and `signed_off` is true if there has been no new draw or finding since the last.
+
+A sign-off gets 409 `no_sample` before the first draw, and 409 `unchecked_batches` while a drawn batch
+has no finding. Otherwise it's 201 with `round`, `size`, `record_sha256`, `by` and `at`, or 200 with
+the last one if `signed_off` is true already. It locks nothing, and a later draw or finding calls for
+another round.
+
+A round's record has the heading `batch,ballots,scan_sha256,times_drawn,finding,result,scan`, and a
+line for each batch drawn by then, in the manifest's order, with the finding that counted then. Each
+is stored whole and kept in memory, and is nearly 2 MB in the largest audit.
 
 ## Repeating the draw
 The manifest lists the batches in the order of their ids' bytes. Number the ballots from 1, through
@@ -138,6 +184,11 @@ heading and one line for each of them, and its hash is the SHA-256 of that.
 - Draws are saved only in an audit that has a freeze and a seed. They're what the function that draws
   gives for that audit's own manifest and seed, numbered from 1 with none skipped.
 - A saved draw is never changed or removed, and an audit is never renamed or deleted.
+- A finding, a sign-off or a round's record is never changed or removed.
+- Only a drawn batch gets findings. They're numbered from 1 with none skipped, and only a supervisor
+  or an admin adds one after the first. One that matches or differs has its scan down as intact.
+- A sign-off is its audit's next round, and has the sample's size, which isn't 0. It's saved with the
+  record of its audit at that moment, and with that record's SHA-256.
 
 These are about writes, so they don't look again at rows that are already stored.
 
@@ -165,13 +216,27 @@ is above that of every account that it's worked out from. Removing an admin is o
 - The selections have every drawn batch once and no other, whatever became of its scan. Each has its
   own size, hash and draws, and the verdict on its own scan.
 - So does the retrieval list, where each is under its own box and no box comes twice. `after_draw`
-  leaves out just the batches that one of those earlier draws selected.
+  leaves out just the batches that one of those earlier draws selected, and `unchecked` just those
+  that have a finding.
 
-**Proved of box numbers** (src/privacy.stet): changing one makes no difference to what's read, or
-refused, for an observer's six GET routes. That covers the functions that the routes call to read the
-stored data, so a new route has to be added to it. A test covers whole replies, and new routes: it
-compares all that an observer is sent by two servers that differ in one box number, as it was entered
-or as it was corrected after the freeze. Neither covers how long a reply takes.
+**Proved of findings** (src/findings.stet): the route passes on to be saved the result and note that
+were sent, with what its own read of that batch's scan found. It reads the scan just before it saves,
+so a file that's damaged between the two goes unnoticed.
+
+**Proved of a round's record** (src/record.stet): it has every drawn batch once and no other, in the
+order of their ids, each with its own size, hash, count of draws and latest finding. There's none only
+while a drawn batch has no finding. Its CSV is a heading and one line for each.
+
+**Proved of the report** (src/results.stet): the function behind its `batches` gives every drawn batch
+once, with its own size and draws, just its own findings, oldest first, and the latest one's result.
+The routes for the report, sign-offs and records never call the function that reads a scan.
+
+**Proved of box numbers and notes** (src/privacy.stet): changing one makes no difference to what's
+read, or refused, for an observer's eight GET routes. That covers the functions that the routes call
+to read the stored data, so a new route has to be added to it. Tests cover whole replies, and new
+routes: they compare all that an observer is sent by two servers that differ in one note, or in one
+box number, as it was entered or as it was corrected after the freeze. Neither covers how long a reply
+takes.
 
 **Checked at run time:** a scan is compared with its hash each time that it's sent or reported on.
 Each write is checked against its writer's role, and a manifest against its limit on batches. Before
@@ -181,6 +246,11 @@ a sample is enlarged, its earlier draws are repeated, and it's left alone if one
 - That the routes save the batch, box, seed and size that were asked for, and accept a valid request.
 - That the routes send what the functions for a manifest, a sample and shared scans return, the other
   totals that `GET …` shows, and how each reply is written as JSON.
+- The report's totals, sign-offs and `signed_off`, when a sign-off adds nothing, and that a record is
+  sent as it was stored.
+- Which findings need a note, the order of refusals, that a finding is saved as it was passed on, and
+  each `by` and `at`.
+- That findings, the report and sign-offs work in the largest audit (slow/largest.py times them).
 - That uploads and pages stay quick when 100,000 batches have one scan (slow/one_scan.py).
 - The text that's hashed for a draw, which a Python script compares with the method above.
 - That an upload is refused if its headers say that it's a piece of a file, a form or compressed.
@@ -188,7 +258,8 @@ a sample is enlarged, its earlier draws are repeated, and it's left alone if one
 - That the same file mends a scan, and that uploads leave the disk's reserve alone.
 - Which file a scan is kept in, that an unreadable or longer one is called damaged, and the statuses
   of a refused download.
-- The order of the lists and of the sample's draws, and the `size` in each list.
+- The order of the lists, the report's batches and the sample's draws, and the `size` in each list
+  and in the report.
 - Signing in, and who may call each route.
 - That an admin can remove just the earlier ones, so that the newest stays, and that a removed one
   can't log in or be brought back.
