@@ -1,7 +1,9 @@
 # Notes
 
 ## Open questions
-None.
+- Should an observer get a box's report? Observers may read the report, and the ticket for `box=N`
+  doesn't say who may add that. But it would show them each drawn batch's box, and each correction,
+  against rules 6 and 9. So they get 403, unless the owner gives up those rules.
 
 ## Rules that must always hold
 1. The same manifest and seed always give the same draw, whatever order the batches came in.
@@ -27,6 +29,8 @@ None.
 14. Nothing that an observer is sent depends on a note.
 15. Only staff add a finding, and only to a drawn batch. Only a supervisor adds a batch's second or
     later finding, or signs off.
+16. Every drawn batch is in the report of exactly one box, which is the box that it has now.
+17. The totals of all the boxes add up to those of the whole report.
 
 ## Other rules
 - Draws are with replacement. So a sample's size counts draws, and a batch can be drawn more than
@@ -78,4 +82,8 @@ None.
   `draws` is a count.
 - A sign-off gets 409 `no_sample` whenever nothing has been drawn, even before the freeze or the
   seed. Any result will do for it, so a signed-off audit may have batches that differ.
-- Correcting a box, or losing or mending a scan, changes neither the report nor `signed_off`.
+- Correcting a box, or losing or mending a scan, changes neither the whole report nor `signed_off`.
+- A report's `box` is written in digits alone, however many, and leading zeros don't count. An empty
+  one gets 400, and not the whole report.
+- The refusals of a box's report come in this order: 400 if `box` is sent twice, 403 for an observer,
+  400 for a bad `box`, 404 for an unknown audit, and 409 `no_seed`.
