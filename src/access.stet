@@ -36,6 +36,8 @@ pub fn may_correct_frozen_box(rank: Int) -> Bool { rank >= Role.supervisor.rank(
 
 pub fn may_add_later_finding(rank: Int) -> Bool { rank >= Role.supervisor.rank() }
 
+pub fn may_see_boxes(rank: Int) -> Bool { rank >= Role.clerk.rank() }
+
 // An observer sees only the scans that this audit's sample has selected.
 pub fn may_see_scan(state: State, rank: Int, audit: Text, batch: Text) -> Bool {
   claim result

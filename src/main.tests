@@ -72,6 +72,7 @@ test "nothing that an observer is sent depends on a box number" {
       _ = sign_off(outsider, audit)
     }
 
+    worlds.also_get(["{audit}/report?box=4071", "{audit}/report?box=3"])
     if is_drawn {
       expect freeze(sue, audit).status() == 200
       expect put_seed(sue, audit, "123").status() == 200
@@ -94,6 +95,7 @@ test "nothing that an observer is sent shows whether a frozen batch's box was co
       () => sue.put("{audit}/batches/P3", `{"ballots":500,"box":4071}`),
     )
 
+    worlds.also_get(["{audit}/report?box=4071", "{audit}/report?box=10"])
     expect olga.get("{audit}/batches/P3/scan").body == "sheet of P3"
     for id in ["P3", "P0", "P2"] {
       expect add_finding(sue, audit, id, "matches").status() == 201

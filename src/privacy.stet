@@ -1,6 +1,7 @@
 // Proves that what an observer can read doesn't depend on any box number or note. Nothing calls
 // this code.
 import error
+import ./access { Role }
 import ./audits { AuditList, AuditView }
 import ./manifest { Entry }
 import ./reports { Selected }
@@ -19,7 +20,7 @@ pub type Get =
   | sample
   | selections
   | scan(rank: Int, batch: Text)
-  | report
+  | report(box: Text?)
   | record(round: Int)
 
 // All that the route reads from the stored data, or its refusal.
@@ -42,7 +43,7 @@ fn read_for(state: State, get: Get, audit: Text) -> Outcome {
     :sample => :sample(samples.view(state, audit))
     :selections => :selections(reports.sample_size(state, audit), reports.selected_in(state, audit))
     :scan(rank, batch) => :scan(scans.scan_to_send(state, rank, audit, batch))
-    :report => :report(results.report(state, audit))
+    :report(box) => :report(results.report(state, Role.observer.rank(), audit, box))
     :record(round) => :record(sign_offs.saved_record(state, audit, round))
   }
 }

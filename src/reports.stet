@@ -210,7 +210,7 @@ fn to_fetch(state: State, audit: Text, wanted: Wanted) -> List<Fetch> {
   by_box(listed.map(it => Boxed { box: box_of(state, audit, it.id), batch: it }))
 }
 
-fn box_of(state: State, audit: Str, id: Str) -> Int {
+pub fn box_of(state: State, audit: Str, id: Str) -> Int {
   state.batches.get((audit, id))?.box else panic("a drawn batch is in the frozen manifest")
 }
 

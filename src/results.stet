@@ -1,8 +1,11 @@
-// The report of what the checks have found. Observers get it, so it has no box and no note. It
-// reads no scan: what it says of one is what each finding recorded.
+// The report of what the checks have found. Observers get it, so it has no box and no note, and
+// only staff may narrow it to one box. It reads no scan: what it says of one is what each finding
+// recorded.
+import error
 import json { Json }
 import server/http { Request, SignedIn }
 import server/verbs { Verbs }
+import ./access
 import ./reports { Selected }
 import ./scan_files { ScanStatus }
 import ./sign_offs { SignOffView }
@@ -106,6 +109,11 @@ pub fn batches_in(state: State, audit: Text) -> List<BatchReport> {
   reports.selected_in(state, audit).map(it => report_on(state, audit, it))
 }
 
+fn batches_in_box(state: State, audit: Text, box: Int) -> List<BatchReport> {
+  own = reports.selected_in(state, audit).filter(it => reports.box_of(state, audit, it.id) == box)
+  own.map(it => report_on(state, audit, it))
+}
+
 pub data Total is Json { batches: Int, draws: Int, ballots: Int }
 
 fn total_of(batches: [BatchReport], standing: Standing) -> Total {
@@ -143,9 +151,31 @@ pub data Report is Json {
   signed_off: Bool,
 }
 
-pub fn report(state: State, audit: Text) -> Report {
+// Which drawn batches a report has.
+type Scope = whole_audit | box(Int) | no_such_box
+
+fn scope_for(rank: Int, box: Text?) -> Scope {
+  digits = box else return :whole_audit
+
+  // The reply names no box, but whoever asks for each in turn learns where every drawn batch is.
+  if not access.may_see_boxes(rank) { fail error.forbidden("only staff can ask about a box") }
+  if digits.is_empty() or not digits.bytes.all(it => it.is_digit()) {
+    fail error.bad_request("box must be a whole number from 0 up")
+  }
+
+  // A number that's too large to be stored is just one that no batch has.
+  if digits.to_int() is some(number) { :box(number) } else { :no_such_box }
+}
+
+pub fn report(state: State, rank: Int, audit: Text, box: Text?) -> Report {
+  scope = scope_for(rank, box)
   size = reports.sample_size(state, audit)
-  batches = batches_in(state, audit)
+  batches: List<BatchReport> = match scope {
+    :whole_audit => batches_in(state, audit)
+    :box(number) => batches_in_box(state, audit, number)
+    :no_such_box => []
+  }
+
   rounds = state.sign_offs.all().under(audit).to_list()
   Report {
     size,
@@ -156,8 +186,12 @@ pub fn report(state: State, audit: Text) -> Report {
   }
 }
 
-fn show(_: SignedIn<Text>, request: Request, audit: Str) -> Report {
+// An empty `box` isn't taken for none, or the whole audit's results could pass for one box's.
+data Wanted { box: Text? }
+Wanted is http.Query { null_is_none = false }
+
+fn show(caller: SignedIn<Text>, request: Request, audit: Str, wanted: Wanted) -> Report {
   claim scan_files.read never called
 
-  database.read(request, state => report(state, audit))
+  database.read(request, state => report(state, caller.role, audit, wanted.box))
 }

@@ -1,5 +1,7 @@
 import server/scenarios
-import ./county { add_finding, admin, drawn_audit, hire, new_audit, seeded_audit, with_server }
+import ./county {
+  add_finding, admin, correct_batch, drawn_audit, hire, new_audit, seeded_audit, with_server,
+}
 
 with scenarios
 
@@ -57,5 +59,69 @@ test "each drawn batch counts once, under its latest result, and nobody is shown
       == `[{"finding":1,"result":"scan_unusable","by":"ada","at":"AT","scan":"missing"}]`
     expect not reply.contains("note") and not reply.contains("box")
     expect ada.get("{audit}/report").body == reply.body
+  })
+}
+
+test "a box's report is the whole one, with just this audit's drawn batches in that box" {
+  with_server(() => {
+    ada = admin()
+    (audit, other) = (drawn_audit(ada, 3), drawn_audit(ada, 10))
+    expect correct_batch(ada, audit, "P4", 112, 10).status() == 200  // It isn't drawn here.
+    expect correct_batch(ada, other, "P2", 64, 10).status() == 200
+    expect add_finding(ada, audit, "P3", "paper_not_found", "Not there").status() == 201
+    expect add_finding(ada, audit, "P3", "differs", "Line 4").status() == 201
+
+    whole = json.decode<Report>(ada.get("{audit}/report").body)
+    expect whole.batches.map(it => it.batch) == ["P3", "P0", "P2"]
+    expect ada.get("{audit}/report?box=10").body == json.encode(Report {
+      ..whole,
+      batches: whole.batches[..2],
+      totals: Totals {
+        ..no_totals,
+        differs: Total { batches: 1, draws: 1, ballots: 500 },
+        unchecked: Total { batches: 1, draws: 1, ballots: 200 },
+      },
+    })
+  })
+}
+
+test "a box is any whole number from 0 up, however large, and nothing else" {
+  with_server(() => {
+    ada = admin()
+    audit = drawn_audit(ada, 1)
+    expect correct_batch(ada, audit, "P3", 500, Int.max_value()).status() == 200
+    for box in ["9223372036854775807", "0009223372036854775807"] {
+      expect ada.get("{audit}/report?box={box}").text_at("batches.0.batch") == "P3"
+    }
+
+    for box in ["9223372036854775808", "9".repeat(6_000)] {
+      empty = json.decode<Report>(ada.get("{audit}/report?box={box}").body)
+      expect empty.size == 1 and empty.batches.is_empty() and empty.totals == no_totals
+    }
+
+    for box in ["", "-0", "%2B1", "%201", "1e1", "0x1", "1,2", "1&box=2", "%D9%A1", "%FF"] {
+      expect ada.get("{audit}/report?box={box}").status() == 400
+    }
+
+    expect ada.get("/audits/nothing/report?box=A").status() == 400
+    expect ada.get("/audits/nothing/report?box=1").status() == 404
+  })
+}
+
+test "all staff may ask about a box, and an observer gets the same refusal for any" {
+  with_server(() => {
+    (ada, olga) = (admin(), hire("olga", "observer"))
+    audit = drawn_audit(ada, 3)
+    for staff in [hire("cleo", "clerk"), hire("sue", "supervisor"), ada] {
+      expect staff.get("{audit}/report?box=10").int_at("batches.size") == 2
+    }
+
+    refusal = olga.get("{audit}/report?box=10").body
+    for path in [audit, new_audit(ada), "/audits/nothing"] {
+      for box in ["10", "1", "0", "9223372036854775808", "A", ""] {
+        reply = olga.get("{path}/report?box={box}")
+        expect reply.status() == 403 and reply.body == refusal
+      }
+    }
   })
 }
