@@ -4,6 +4,7 @@ import json { Json }
 import sha256
 import server/scenarios { Reply, TestClient, anonymous, as_user }
 import ./main
+import ./results { Standing }
 
 pub fn with_server(scene: fn()) {
   scenarios.run(
@@ -107,4 +108,14 @@ data Sample is Json { draws: List<Drawn> }
 
 pub fn drawn_batches(sample: Reply) -> Text {
   json.decode<Sample>(sample.body).draws.map(draw => draw.batch).join(" ")
+}
+
+// Each total that isn't all 0, as batches/draws/ballots.
+pub fn totals_in(report: Reply) -> Text {
+  totals = Standing.all.map(it => {
+    counts = ["batches", "draws", "ballots"].map(of => report.json_at("totals.{it.name}.{of}"))
+    "{it.name} {counts.join("/")}"
+  })
+
+  totals.filter(it => not it.ends_with(" 0/0/0")).join(", ")
 }

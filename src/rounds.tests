@@ -1,10 +1,10 @@
 // One audit, taken through three rounds of findings and sign-offs. Each step goes on from the last.
 import json
 import server/scenarios { Reply, TestClient, kill, remove_file, start, write_file }
-import ./results { Report, Standing }
+import ./results { Report }
 import ./county {
   add_batch, add_finding, admin, correct_batch, freeze, hash_of, hire, new_audit, put_seed,
-  put_size, scan_file, sign_off, try_login, upload_scan, with_server,
+  put_size, scan_file, sign_off, totals_in, try_login, upload_scan, with_server,
 }
 
 with scenarios
@@ -158,16 +158,7 @@ fn Scene.report(self) -> Report { json.decode<Report>(@olga.get("{@audit}/report
 
 fn Scene.batches(self) -> Text { @report().batches.map(it => it.batch).join(" ") }
 
-// Each total that isn't all 0, as batches/draws/ballots.
-fn Scene.totals(self) -> Text {
-  report = @olga.get("{@audit}/report")
-  totals = Standing.all.map(it => {
-    counts = ["batches", "draws", "ballots"].map(of => report.json_at("totals.{it.name}.{of}"))
-    "{it.name} {counts.join("/")}"
-  })
-
-  totals.filter(it => not it.ends_with(" 0/0/0")).join(", ")
-}
+fn Scene.totals(self) -> Text { totals_in(@olga.get("{@audit}/report")) }
 
 fn Scene.to_fetch(self, query: Str) -> Text {
   list = json.parse(@cleo.get("{@audit}/retrieval-list?{query}").body)
