@@ -10,6 +10,7 @@ from contextlib import contextmanager
 from pathlib import Path
 
 sys.path.insert(0, str(Path(__file__).resolve().parent.parent / "test"))
+from support.boxes import check_box_report
 from support.observer import check_sample, check_sign_off
 from support.server import ADMIN, Client, Server, hire, log_in
 
@@ -94,6 +95,12 @@ if __name__ == "__main__":
             with timed("report"):
                 assert observer.call("GET", f"{audit}/report")["signed_off"]
             records.append(check_sign_off(observer, audit))
+
+        whole = admin.call("GET", f"{audit}/report")
+        box_of = {it["batch"]: box["box"] for box in boxes for it in box["batches"]}
+        with timed("100 boxes' reports"):
+            for box in [*range(98), last_box, last_box + 1]:
+                check_box_report(admin, audit, whole, box_of, box)
 
     with Server():
         observer = Client(observer.token)

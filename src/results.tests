@@ -1,6 +1,8 @@
-import server/scenarios
+import tasks
+import server/scenarios { Reply }
 import ./county {
-  add_finding, admin, correct_batch, drawn_audit, hire, new_audit, seeded_audit, with_server,
+  add_finding, admin, correct_batch, drawn_audit, hire, new_audit, seeded_audit, totals_in,
+  with_server,
 }
 
 with scenarios
@@ -124,4 +126,29 @@ test "all staff may ask about a box, and an observer gets the same refusal for a
       }
     }
   })
+}
+
+test "while a batch is moved and checked, a box's totals are those of the batches that it shows" {
+  with_server(() => {
+    ada = admin()
+    audit = drawn_audit(ada, 3)
+    replies = simulate(only: [], () => tasks.map_index(3, i => match i {
+      0 => ada.get("{audit}/report?box=9")
+      1 => correct_batch(ada, audit, "P3", 500, 9)
+      else => add_finding(ada, audit, "P3", "matches")
+    }))
+
+    at_last = "P3 matches, P2 unchecked: matches 1/1/500, unchecked 1/1/64"
+    expect summary(ada.get("{audit}/report?box=9")) == at_last
+    expect [
+      "P2 unchecked: unchecked 1/1/64",
+      "P3 unchecked, P2 unchecked: unchecked 2/2/564",
+      at_last,
+    ].has(summary(replies[0]))
+  })
+}
+
+fn summary(reply: Reply) -> Text {
+  batches = json.decode<Report>(reply.body).batches.map(it => "{it.batch} {it.result.name}")
+  "{batches.join(", ")}: {totals_in(reply)}"
 }

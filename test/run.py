@@ -4,6 +4,7 @@ import os
 import random
 from concurrent.futures import ThreadPoolExecutor
 
+from support.boxes import check_boxes_add_up
 from support.observer import check_sample, check_sign_off, sha256
 from support.server import ADMIN, Client, Server, hire, log_in
 
@@ -69,13 +70,21 @@ with Server() as server:
     listed = [(box["box"], it["batch"]) for box in boxes for it in box["batches"]]
     assert listed == sorted((it["box"], it["batch"]) for it in batches if it["batch"] in selected)
 
+    box_of = {it["batch"]: it["box"] for it in batches}
     for batch, scan in expected.items():
+        check_boxes_add_up(clerk, audit, box_of)
         result = "matches" if scan == "intact" else "scan_unusable"
         finding = {"result": result, "note": "Checked twice"}
         assert clerk.call("POST", f"{audit}/batches/{batch}/findings", finding, 201)["scan"] == scan
     supervisor.call("POST", f"{audit}/sign-offs", status=201)
     check_sign_off(observer, audit)
     supervisor.call("POST", f"{twin}/sign-offs", status=409)
+
+    for batch in rng.sample(sorted(selected), 10):
+        box_of[batch] = rng.randrange(3)
+        correction = {"ballots": int(manifest[batch]["ballots"]), "box": box_of[batch]}
+        supervisor.call("PUT", f"{audit}/batches/{batch}", correction)
+        check_boxes_add_up(clerk, audit, box_of)
 
     server.process.terminate()
     assert server.process.wait(10) == 0
