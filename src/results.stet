@@ -5,7 +5,7 @@ import error
 import json { Json }
 import server/http { Request, SignedIn }
 import server/verbs { Verbs }
-import ./access
+import ./access { Role }
 import ./reports { Selected }
 import ./scan_files { ScanStatus }
 import ./sign_offs { SignOffView }
@@ -105,18 +105,45 @@ pub fn batches_in(state: State, audit: Text) -> List<BatchReport> {
   spec selected = reports.selected_in(state, audit)
   claim result.size == selected.size
   claim every i, it in selected { is_report_on(state, audit, result[i], it) }
+  claim result.all_distinct(it => it.batch)
 
   reports.selected_in(state, audit).map(it => report_on(state, audit, it))
 }
 
+spec fn is_in_box(state: State, audit: Text, batch: Text, box: Int) -> Bool {
+  state.batches.row((audit, batch)) is some(it) and it.box == box
+}
+
+spec fn those_in_box(state: State, audit: Text, whole: [BatchReport], box: Int) -> [BatchReport] {
+  whole.filter(it => is_in_box(state, audit, it.batch, box))
+}
+
+// Each is as in the whole report, and they keep their order.
 fn batches_in_box(state: State, audit: Text, box: Int) -> List<BatchReport> {
-  own = reports.selected_in(state, audit).filter(it => reports.box_of(state, audit, it.id) == box)
-  own.map(it => report_on(state, audit, it))
+  claim result == those_in_box(state, audit, batches_in(state, audit), box)
+
+  // A drawn batch comes once in its own box's report, and never in another's.
+  claim every number: Int {
+    if state.draws.row((audit, number)) is some(draw) {
+      state.batches.row((audit, draw.batch)) is some(own)
+        and result.count(it => it.batch == draw.batch) == Int(own.box == box)
+    }
+  }
+
+  batches_in(state, audit).filter(it => reports.box_of(state, audit, it.batch) == box)
 }
 
 pub data Total is Json { batches: Int, draws: Int, ballots: Int }
 
+spec fn is_total_of(total: Total, batches: [BatchReport], standing: Standing) -> Bool {
+  total.batches == batches.sum(it => if it.result == standing { 1 } else { 0 })
+    and total.draws == batches.sum(it => if it.result == standing { it.draws.size } else { 0 })
+    and total.ballots == batches.sum(it => if it.result == standing { it.ballots } else { 0 })
+}
+
 fn total_of(batches: [BatchReport], standing: Standing) -> Total {
+  claim is_total_of(result, batches, standing)
+
   own = batches.filter(it => it.result == standing)
   Total {
     batches: own.size,
@@ -133,7 +160,17 @@ pub data Totals is Json {
   unchecked: Total,
 }
 
+spec fn are_totals_of(totals: Totals, batches: [BatchReport]) -> Bool {
+  is_total_of(totals.matches, batches, :matches)
+    and is_total_of(totals.differs, batches, :differs)
+    and is_total_of(totals.paper_not_found, batches, :paper_not_found)
+    and is_total_of(totals.scan_unusable, batches, :scan_unusable)
+    and is_total_of(totals.unchecked, batches, :unchecked)
+}
+
 fn totals_of(batches: [BatchReport]) -> Totals {
+  claim are_totals_of(result, batches)
+
   Totals {
     matches: total_of(batches, :matches),
     differs: total_of(batches, :differs),
@@ -149,6 +186,38 @@ pub data Report is Json {
   totals: Totals,
   sign_offs: List<SignOffView>,
   signed_off: Bool,
+}
+
+// Each number in a report's totals is the sum of some amount over its batches, so this covers them
+// all. `boxes` has the box of each drawn batch once, and may have others.
+pub proof fn boxes_add_up(state: State, audit: Text, boxes: [Int], amount: fn(BatchReport) -> Int) {
+  spec whole = batches_in(state, audit)
+
+  require boxes.all_distinct(box => box)
+  require every it in whole { boxes.any(box => is_in_box(state, audit, it.batch, box)) }
+
+  claim boxes.sum(box => those_in_box(state, audit, whole, box).sum(amount)) == whole.sum(amount)
+
+  prove every it in whole {
+    amount(it)
+      == boxes.sum(box => if is_in_box(state, audit, it.batch, box) { amount(it) } else { 0 })
+  } by {
+    counts_once(state, audit, it.batch, boxes, amount(it))
+  }
+
+  sum_by_rows_or_columns(
+    whole,
+    boxes,
+    (it, box) => if is_in_box(state, audit, it.batch, box) { amount(it) } else { 0 },
+    amount,
+    box => those_in_box(state, audit, whole, box).sum(amount),
+  )
+}
+
+proof fn counts_once(state: State, audit: Text, batch: Text, boxes: [Int], amount: Int) {
+  require boxes.all_distinct(box => box)
+  claim boxes.sum(box => if is_in_box(state, audit, batch, box) { amount } else { 0 })
+    == if boxes.any(box => is_in_box(state, audit, batch, box)) { amount } else { 0 }
 }
 
 // Which drawn batches a report has.
@@ -168,14 +237,22 @@ fn scope_for(rank: Int, box: Text?) -> Scope {
 }
 
 pub fn report(state: State, rank: Int, audit: Text, box: Text?) -> Report {
-  scope = scope_for(rank, box)
-  size = reports.sample_size(state, audit)
-  batches: List<BatchReport> = match scope {
-    :whole_audit => batches_in(state, audit)
-    :box(number) => batches_in_box(state, audit, number)
-    :no_such_box => []
+  claim if box is not none and rank < Role.clerk.rank() { fails }
+  claim if succeeds { are_totals_of(result.totals, result.batches) }
+  claim if succeeds and box is none { result.batches == batches_in(state, audit) }
+  claim if succeeds and box is some(digits) and digits.to_int() is some(number) {
+    result.batches == batches_in_box(state, audit, number)
   }
 
+  match scope_for(rank, box) {
+    :whole_audit => report_with(state, audit, batches_in(state, audit))
+    :box(number) => report_with(state, audit, batches_in_box(state, audit, number))
+    :no_such_box => report_with(state, audit, [])
+  }
+}
+
+fn report_with(state: State, audit: Text, take batches: List<BatchReport>) -> Report {
+  size = reports.sample_size(state, audit)
   rounds = state.sign_offs.all().under(audit).to_list()
   Report {
     size,
@@ -192,6 +269,11 @@ Wanted is http.Query { null_is_none = false }
 
 fn show(caller: SignedIn<Text>, request: Request, audit: Str, wanted: Wanted) -> Report {
   claim scan_files.read never called
+  claim if succeeds {
+    any report(_, rank, of_audit, box) returned made {
+      rank == caller.role and of_audit == audit and box == wanted.box and result == made
+    }
+  }
 
   database.read(request, state => report(state, caller.role, audit, wanted.box))
 }
