@@ -198,13 +198,6 @@ pub proof fn boxes_add_up(state: State, audit: Text, boxes: [Int], amount: fn(Ba
 
   claim boxes.sum(box => those_in_box(state, audit, whole, box).sum(amount)) == whole.sum(amount)
 
-  prove every it in whole {
-    amount(it)
-      == boxes.sum(box => if is_in_box(state, audit, it.batch, box) { amount(it) } else { 0 })
-  } by {
-    counts_once(state, audit, it.batch, boxes, amount(it))
-  }
-
   sum_by_rows_or_columns(
     whole,
     boxes,
@@ -212,12 +205,6 @@ pub proof fn boxes_add_up(state: State, audit: Text, boxes: [Int], amount: fn(Ba
     amount,
     box => those_in_box(state, audit, whole, box).sum(amount),
   )
-}
-
-proof fn counts_once(state: State, audit: Text, batch: Text, boxes: [Int], amount: Int) {
-  require boxes.all_distinct(box => box)
-  claim boxes.sum(box => if is_in_box(state, audit, batch, box) { amount } else { 0 })
-    == if boxes.any(box => is_in_box(state, audit, batch, box)) { amount } else { 0 }
 }
 
 // Which drawn batches a report has.
