@@ -85,5 +85,5 @@
 - Correcting a box, or losing or mending a scan, changes neither the whole report nor `signed_off`.
 - A report's `box` is written in digits alone, however many, and leading zeros don't count. An empty
   one gets 400, and not the whole report.
-- The refusals of a box's report come in this order: 400 if `box` is sent twice, 403 for an observer,
-  400 for a bad `box`, 404 for an unknown audit, and 409 `no_seed`.
+- The refusals of a box's report come in this order: 400 if `box` is sent twice or can't be decoded,
+  403 for an observer, 400 for any other bad `box`, 404 for an unknown audit, and 409 `no_seed`.

@@ -65,6 +65,7 @@ call $AUDIT/manifest > manifest.csv
 call $AUDIT/sample > sample.json
 
 send POST $AUDIT/batches/P1/findings '{"result": "matches"}'
+call "$AUDIT/report?box=7"   # P1 matches and nothing is unchecked, so reseal the box.
 call "$AUDIT/retrieval-list?unchecked=true"   # P2 is left.
 send POST $AUDIT/batches/P2/findings '{"result": "scan_unusable", "note": "Never scanned"}'
 call -X POST $AUDIT/sign-offs   # Read out its record_sha256.
@@ -95,6 +96,7 @@ Each role may also do what those above it may. `…` stands for `/audits/ID`.
 | | `PUT …/batches/BATCH/scan` | Uploads its scan. The body is the whole file, and not a form |
 | | `GET …/retrieval-list` | The selections by box. `?after_draw=N` leaves out what draws 1 to N selected, and `unchecked=true` what has a finding |
 | | `POST`, `GET …/batches/BATCH/findings` | Adds a finding with a `result` and a `note`, or lists them, oldest first |
+| | `GET …/report?box=N` | The report on one box |
 | supervisor | `POST /audits` | Starts an audit with a `name` |
 | | `POST …/freeze` | Freezes the manifest for good |
 | | `PUT …/batches/BATCH` | Corrects a `box` after the freeze. Send the frozen `ballots` with it |
@@ -128,6 +130,12 @@ The report has the sample's `size`, and its `batches` in the order of their firs
 name boxes. `totals` gives the `batches`, `draws` and `ballots` of each result and of `unchecked`. A
 batch that's drawn twice counts as two draws, and its ballots count once. `sign_offs` are oldest
 first, and `signed_off` is true if there has been no new draw or finding since the last.
+
+Before a box is resealed, staff can ask for `GET …/report?box=N`. Its `batches` and `totals` have just
+the drawn batches that are in that box now, while `size`, `sign_offs` and `signed_off` still speak of
+the whole audit. A number with no drawn batch, even a mistyped one, gets 200 with no batches and every
+total 0. Anything but a whole number from 0 up gets 400. **An observer who sends `box` gets 403,**
+since the reply would show which box each batch is in.
 
 A sign-off gets 409 `no_sample` before the first draw, and 409 `unchecked_batches` while a drawn batch
 has no finding. Otherwise it's 201 with `round`, `size`, `record_sha256`, `by` and `at`, or 200 with
@@ -229,14 +237,20 @@ while a drawn batch has no finding. Its CSV is a heading and one line for each.
 
 **Proved of the report** (src/results.stet): the function behind its `batches` gives every drawn batch
 once, with its own size and draws, just its own findings, oldest first, and the latest one's result.
-The routes for the report, sign-offs and records never call the function that reads a scan.
+The routes for the report, sign-offs and records never call the function that reads a scan. Whenever a
+report is sent:
+- Each total counts just that report's batches with that result.
+- A box's report has the whole report's batches that are in that box now, unchanged and in their
+  order. So a drawn batch comes once in its own box's report, and in no other.
+- The totals of all the boxes add up to the whole report's, if nothing changes between the requests.
+- It's a box's report only if the caller is staff.
 
 **Proved of box numbers and notes** (src/privacy.stet): changing one makes no difference to what's
-read, or refused, for an observer's eight GET routes. That covers the functions that the routes call
-to read the stored data, so a new route has to be added to it. Tests cover whole replies, and new
-routes: they compare all that an observer is sent by two servers that differ in one note, or in one
-box number, as it was entered or as it was corrected after the freeze. Neither covers how long a reply
-takes.
+read, or refused, for an observer's eight GET routes, whatever `box` they ask the report for. That
+covers the functions that the routes call to read the stored data, so a new route has to be added to
+it. Tests cover whole replies, and new routes: they compare all that an observer is sent by two servers
+that differ in one note, or in one box number, as it was entered or as it was corrected after the
+freeze. Neither covers how long a reply takes.
 
 **Checked at run time:** a scan is compared with its hash each time that it's sent or reported on.
 Each write is checked against its writer's role, and a manifest against its limit on batches. Before
@@ -246,11 +260,13 @@ a sample is enlarged, its earlier draws are repeated, and it's left alone if one
 - That the routes save the batch, box, seed and size that were asked for, and accept a valid request.
 - That the routes send what the functions for a manifest, a sample and shared scans return, the other
   totals that `GET …` shows, and how each reply is written as JSON.
-- The report's totals, sign-offs and `signed_off`, when a sign-off adds nothing, and that a record is
-  sent as it was stored.
+- The report's sign-offs and `signed_off`, when a sign-off adds nothing, and that a record is sent as
+  it was stored.
+- Which values of `box` get 400, and that a number too large to be stored gets an empty report.
 - Which findings need a note, the order of refusals, that a finding is saved as it was passed on, and
   each `by` and `at`.
-- That findings, the report and sign-offs work in the largest audit (slow/largest.py times them).
+- That findings, the whole report, a box's report and sign-offs work in the largest audit
+  (slow/largest.py times them).
 - That uploads and pages stay quick when 100,000 batches have one scan (slow/one_scan.py).
 - The text that's hashed for a draw, which a Python script compares with the method above.
 - That an upload is refused if its headers say that it's a piece of a file, a form or compressed.
