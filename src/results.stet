@@ -120,7 +120,9 @@ spec fn those_in_box(state: State, audit: Text, whole: [BatchReport], box: Int) 
 
 // Each is as in the whole report, and they keep their order.
 fn batches_in_box(state: State, audit: Text, box: Int) -> List<BatchReport> {
-  claim result == those_in_box(state, audit, batches_in(state, audit), box)
+  claim if batches_in(state, audit) returns whole {
+    result == those_in_box(state, audit, whole, box)
+  }
 
   // A drawn batch comes once in its own box's report, and never in another's.
   claim every number: Int {
@@ -130,7 +132,72 @@ fn batches_in_box(state: State, audit: Text, box: Int) -> List<BatchReport> {
     }
   }
 
-  batches_in(state, audit).filter(it => reports.box_of(state, audit, it.batch) == box)
+  selected = reports.selected_in(state, audit)
+  own = selected.filter(it => reports.box_of(state, audit, it.id) == box)
+  shown = own.map(it => report_on(state, audit, it))
+
+  prove own.all_distinct(it => it.id)
+  prove shown.all_distinct(it => it.batch)
+  prove identical(own, selected.filter(it => is_in_box(state, audit, it.id, box)))
+  prove if batches_in(state, audit) returns whole {
+    shown == those_in_box(state, audit, whole, box)
+  } by {
+    if batches_in(state, audit) returns whole {
+      may_filter_first(state, audit, box, selected, whole, shown)
+    }
+  }
+
+  shown
+}
+
+spec fn are_reports_on(
+  state: State,
+  audit: Text,
+  shown: [BatchReport],
+  selected: [Selected],
+) -> Bool {
+  shown.size == selected.size
+    and every i, it in selected { is_report_on(state, audit, shown[i], it) }
+}
+
+// Picking a box's batches and then reporting on them gives the same as the other way around.
+proof fn may_filter_first(
+  state: State,
+  audit: Text,
+  box: Int,
+  selected: [Selected],
+  whole: [BatchReport],
+  shown: [BatchReport],
+) {
+  require are_reports_on(state, audit, whole, selected)
+  require are_reports_on(
+    state,
+    audit,
+    shown,
+    selected.filter(it => is_in_box(state, audit, it.id, box)),
+  )
+  claim shown == those_in_box(state, audit, whole, box)
+
+  if selected.last() is some(last) {
+    rest = selected.size - 1
+    if is_in_box(state, audit, last.id, box) {
+      findings_agree(state, audit, last.id, whole[rest].findings, shown[shown.size - 1].findings)
+      may_filter_first(state, audit, box, selected[..rest], whole[..rest], shown[..shown.size - 1])
+    } else {
+      may_filter_first(state, audit, box, selected[..rest], whole[..rest], shown)
+    }
+  }
+}
+
+proof fn findings_agree(
+  state: State,
+  audit: Text,
+  batch: Text,
+  xs: [PublicFinding],
+  ys: [PublicFinding],
+) {
+  require are_findings_of(state, audit, batch, xs), are_findings_of(state, audit, batch, ys)
+  claim identical(xs, ys)
 }
 
 pub data Total is Json { batches: Int, draws: Int, ballots: Int }
