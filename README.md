@@ -170,7 +170,8 @@ what they showed, and that each scan's SHA-256 is the one in the manifest. The s
 whether a seed came from dice.
 
 ## What's proved, and what's tested
-The proofs take the store's own code on trust, and say nothing of a request that panics.
+The proofs take the store's own code on trust, and say nothing of a request that panics. Several
+cover a function and not the whole route that calls it. The rest of that route is only tested.
 
 **Proved of the manifest** (src/manifest.stet, src/state.stet): it lists just its audit's batches,
 each once, with their own sizes and scans' hashes, in the order of their ids' bytes. Its CSV is a
@@ -194,15 +195,16 @@ heading and one line for each of them, and its hash is the SHA-256 of that.
 - A saved draw is never changed or removed, and an audit is never renamed or deleted.
 - A finding, a sign-off or a round's record is never changed or removed.
 - Only a drawn batch gets findings. They're numbered from 1 with none skipped, and only a supervisor
-  or an admin adds one after the first. One that matches or differs has its scan down as intact.
+  or an admin adds one after the first. Every `matches` or `differs` records its scan as `intact`.
 - A sign-off is its audit's next round, and has the sample's size, which isn't 0. It's saved with the
   record of its audit at that moment, and with that record's SHA-256.
 
 These are about writes, so they don't look again at rows that are already stored.
 
-**Proved of the sample** (src/samples.stet): the function that enlarges it refuses only an audit with
-no freeze or no seed, or a smaller size. The one that shows it gives the audit's own hash, total and
-seed, and each saved draw once.
+**Proved of the sample** (src/samples.stet):
+- The function that enlarges it refuses only if the audit has no freeze or no seed, or the sample would
+  shrink.
+- The one that shows it gives the audit's own hash, total and seed, and each saved draw once.
 
 **Proved of scans** (src/scan_files.stet, src/scans.stet, src/access.stet):
 - A scan is called intact only if its file was just read and has the hash in the manifest. A file that
@@ -217,60 +219,62 @@ gives the first other batch of that audit with the same hash, and none only if t
 The one behind `batches_with_shared_scans` counts just the batches whose hash is in the manifest more
 than once.
 
-**Proved of admins** (src/access.stet): the rank that's worked out for a new admin is an admin's, and
-is above that of every account that it's worked out from. Removing an admin is only tested.
+**Proved of admins** (src/access.stet): the function that ranks a new admin puts them above every
+account that it's given. That this lets an admin remove just the earlier ones is only tested.
 
-**Proved of the two lists** (src/reports.stet), whenever one is sent:
+**Proved of the selections and the retrieval list** (src/reports.stet), whenever one is sent:
 - The selections have every drawn batch once and no other, whatever became of its scan. Each has its
   own size, hash and draws, and the verdict on its own scan.
 - So does the retrieval list, where each is under its own box and no box comes twice. `after_draw`
   leaves out just the batches that one of those earlier draws selected, and `unchecked` just those
   that have a finding.
 
-**Proved of findings** (src/findings.stet): the route passes on to be saved the result and note that
-were sent, with what its own read of that batch's scan found. It reads the scan just before it saves,
-so a file that's damaged between the two goes unnoticed.
+**Proved of findings** (src/findings.stet): up to the moment of saving, a new finding has the result and
+note that were sent, and the state in which that batch's own scan was just found. That it's then saved
+unchanged is only tested. Damage to the scan between that check and the save goes unnoticed.
 
 **Proved of a round's record** (src/record.stet): it has every drawn batch once and no other, in the
-order of their ids, each with its own size, hash, count of draws and latest finding. There's none only
-while a drawn batch has no finding. Its CSV is a heading and one line for each.
+order of their ids, each with its own size, hash, count of draws and latest finding. It can be made
+just when every drawn batch has a finding. Its CSV is a heading and one line for each batch.
 
-**Proved of the report** (src/results.stet): the function behind its `batches` gives every drawn batch
-once, with its own size and draws, just its own findings, oldest first, and the latest one's result.
-The routes for the report, sign-offs and records never call the function that reads a scan. Whenever a
-report is sent:
+**Proved of the report** (src/results.stet), whenever one is sent:
+- The whole report has every drawn batch once, with its own size, draws and findings, oldest first.
+- A batch that has findings shows the latest one's result. That a batch with none shows as `unchecked`
+  is only tested.
 - Each total counts just that report's batches with that result.
 - A box's report has the whole report's batches that are in that box now, unchanged and in their
   order. So a drawn batch comes once in its own box's report, and in no other.
 - The totals of all the boxes add up to the whole report's, if nothing changes between the requests.
-- It's a box's report only if the caller is staff.
+- Only staff get a box's report.
+- No scan is checked for a report. Nor is one for a sign-off or a record (src/sign_offs.stet).
 
-**Proved of box numbers and notes** (src/privacy.stet): changing one makes no difference to what's
-read, or refused, for an observer's eight GET routes, whatever `box` they ask the report for. That
-covers the functions that the routes call to read the stored data, so a new route has to be added to
-it. Tests cover whole replies, and new routes: they compare all that an observer is sent by two servers
-that differ in one note, or in one box number, as it was entered or as it was corrected after the
-freeze. Neither covers how long a reply takes.
+**Proved of box numbers and notes** (src/privacy.stet): changing a stored one makes no difference to
+what the observers' eight GET routes for audits look up or refuse, whatever `box` is asked for. A new
+route has to be added to this proof. It's only tested that saving a box or a note changes nothing else
+that observers see, and that whole replies give nothing away. Those tests compare all that an observer
+is sent by two servers that differ in one note or one box number, as entered or as corrected after the
+freeze. Nothing checks whether a reply's timing gives one away.
 
 **Checked at run time:** a scan is compared with its hash each time that it's sent or reported on.
 Each write is checked against its writer's role, and a manifest against its limit on batches. Before
 a sample is enlarged, its earlier draws are repeated, and it's left alone if one differs.
 
 **Only tested:**
-- That the routes save the batch, box, seed and size that were asked for, and accept a valid request.
+- That the routes save the batch, box, scan, seed and size that were sent, and accept a valid request.
 - That the routes send what the functions for a manifest, a sample and shared scans return, the other
   totals that `GET …` shows, and how each reply is written as JSON.
 - The report's sign-offs and `signed_off`, when a sign-off adds nothing, and that a record is sent as
   it was stored.
 - Which values of `box` get 400, and that a number too large to be stored gets an empty report.
-- Which findings need a note, the order of refusals, that a finding is saved as it was passed on, and
-  each `by` and `at`.
+- Which findings need a note, the order of refusals, and each `by` and `at`.
 - That findings, the whole report, a box's report and sign-offs work in the largest audit
   (slow/largest.py times them).
 - That uploads and pages stay quick when 100,000 batches have one scan (slow/one_scan.py).
 - The text that's hashed for a draw, which a Python script compares with the method above.
-- That an upload is refused if its headers say that it's a piece of a file, a form or compressed.
-  To be sure that the right bytes arrived, compare the reply's `scan_sha256` with your file's.
+- That an upload is refused if its headers say that it's a piece of a file, a multipart form or
+  compressed. A URL-encoded form, as `curl -d` sends, isn't caught and is saved as the scan (see
+  REVIEWS.md). To be sure that the right bytes arrived, compare the reply's `scan_sha256` with your
+  file's.
 - That the same file mends a scan, and that uploads leave the disk's reserve alone.
 - Which file a scan is kept in, that an unreadable or longer one is called damaged, and the statuses
   of a refused download.
