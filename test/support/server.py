@@ -28,17 +28,22 @@ class Client:
         self.token = token
         self.connection = http.client.HTTPConnection("127.0.0.1", int(os.environ["PORT"]), 300)
 
-    def call(self, method, path, body=None, status=200):
-        """Sends bytes as they are and anything else as JSON, and returns the reply likewise."""
+    def send(self, method, path, body=None):
+        """Sends bytes as they are and anything else as JSON. Returns the status, and the reply."""
         headers = {"Authorization": f"Bearer {self.token}"} if self.token else {}
         if body is not None and not isinstance(body, bytes):
             body, headers["Content-Type"] = json.dumps(body), "application/json"
         self.connection.request(method, path, body, headers)
         reply = self.connection.getresponse()
         content = reply.read()
-        assert reply.status == status, f"{method} {path}: {reply.status} {content[:300]}"
         is_json = reply.getheader("Content-Type", "").startswith("application/json")
-        return json.loads(content) if is_json else content
+        return reply.status, json.loads(content) if is_json else content
+
+    def call(self, method, path, body=None, status=200):
+        """Returns the reply, which has to have this status."""
+        got, reply = self.send(method, path, body)
+        assert got == status, f"{method} {path}: {got} {reply!r:.300}"
+        return reply
 
 
 def log_in(login):
