@@ -10,6 +10,7 @@ import io
 import json { Json }
 import settings
 import sha256
+import system
 import unix
 import server/http { Request }
 import server/slots
@@ -92,6 +93,12 @@ fn check_room(size: Size) {
   }
 }
 
+// Whether a read that failed for this reason has shown that the file has grown, or can't be read.
+// `:other` is a failing disk, and `:invalid` a loop of links.
+spec fn shows_damage(reason: system.FsError) -> Bool {
+  reason is :too_large | :denied | :is_folder | :not_file | :not_folder | :invalid | :other
+}
+
 // `expected` is none for a batch whose scan was never uploaded.
 pub fn read(request: Request, expected: Scan?) -> Reading {
   // What's called intact was read from the disk in this call, and has the expected hash.
@@ -108,6 +115,11 @@ pub fn read(request: Request, expected: Scan?) -> Reading {
         result is :damaged
       }
     }
+  }
+
+  // Nothing is called damaged without evidence against the file itself.
+  claim if succeeds and result is :damaged {
+    io.read returned _ or any io.read(_, _) failed e { shows_damage(e.reason) }
   }
 
   claim if succeeds {

@@ -1,8 +1,10 @@
 #!/usr/bin/env python3
 """Asks about a good scan of the largest size while its file is in use. On a real disk it takes
 long enough to read that something else can happen to it meanwhile."""
+import itertools
 import os
 import random
+import shutil
 import threading
 import time
 from concurrent.futures import ThreadPoolExecutor
@@ -45,6 +47,27 @@ def upload_for_another_audit():
 
 def touch():
     os.utime(FILE)
+
+
+def set_mode():
+    os.chmod(FILE, 0o600)
+
+
+def link_and_unlink():
+    os.link(FILE, "link")
+    os.remove("link")
+
+
+def replace_with_a_copy():
+    os.link(next(copies), "new")
+    os.replace("new", FILE)
+
+
+def rewrite_in_place():
+    at = random.randrange(len(SCAN))
+    with open(FILE, "r+b") as file:
+        file.seek(at)
+        file.write(SCAN[at : at + 4096])
 
 
 def check_is_intact(may_be_busy):
@@ -90,8 +113,11 @@ with Server():
         for _ in range(4):
             check_is_intact(may_be_busy=True)
 
-    with meanwhile(touch):
-        check_is_intact(may_be_busy=True)
+    # Whatever another program does to the file, only its bytes count.
+    copies = itertools.cycle([shutil.copy(FILE, f"copy{i}") for i in range(2)])
+    for act in [touch, set_mode, link_and_unlink, replace_with_a_copy, rewrite_in_place]:
+        with meanwhile(act):
+            check_is_intact(may_be_busy=True)
     check_is_intact(may_be_busy=False)
 
     with open(FILE, "r+b") as file:
