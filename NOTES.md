@@ -31,6 +31,8 @@
     later finding, or signs off.
 16. Every drawn batch is in the report of exactly one box, which is the box that it has now.
 17. The totals of all the boxes add up to those of the whole report.
+18. A scan whose file can be read and has the right bytes throughout is never called damaged or
+    missing, whatever else is going on.
 
 ## Other rules
 - Draws are with replacement. So a sample's size counts draws, and a batch can be drawn more than
@@ -49,6 +51,9 @@
   someone removes that.
 - A scan is damaged if its file doesn't match its hash or can't be read. Nothing judges whether a
   picture is legible.
+- If a scan's file keeps being replaced or touched while it's read, the download, finding or whole
+  list gets 503 `busy`, and nothing is saved. Findings and records that an earlier version saved with
+  a wrong `damaged` stay as they are.
 - Batches may share a scan, which is warned of and never refused. A batch's `same_scan_as` is the
   first other batch of its audit, in the manifest's order, whose scan has the same hash, or null.
   It's in an upload's reply, and in the batch wherever staff list, add or correct one. An audit's

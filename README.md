@@ -108,6 +108,9 @@ Each role may also do what those above it may. `…` stands for `/audits/ID`.
 An audit holds up to 100,000 batches of 10,000,000 ballots, and 10,000 draws. A scan may be 64 MiB,
 and a request that handles one holds it in memory.
 
+A download, a list or a finding may get 503 if a scan's file is being uploaded again or touched just
+as it's checked. That says nothing about the scan and saves nothing, so ask again.
+
 Two batches may have the same scan, since one file might cover both, but it's often a mistake. So an
 upload's reply and each listed batch have `same_scan_as`, which is the first other batch of the audit
 whose scan has the same hash, or null. `GET …` counts those as `batches_with_shared_scans`. **Look
@@ -209,7 +212,10 @@ These are about writes, so they don't look again at rows that are already stored
 **Proved of scans** (src/scan_files.stet, src/scans.stet, src/access.stet):
 - A scan is called intact only if its file was just read and has the hash in the manifest. A file that
   was read and doesn't match is called damaged. A scan is called missing just when none was uploaded
-  or its file isn't there. Only a busy server or disk, or a canceled request, gets no verdict.
+  or its file isn't there.
+- Otherwise it's called damaged just when the system says that the file is too long, isn't a file or
+  may not be read, or reports an error such as a failing disk's. Any other failure gets no verdict,
+  as when the file is in use, the server or the disk is busy, or the request is canceled.
 - The download route sends no file but one with that batch's hash. Staff may see any, and an
   observer may see exactly those whose batches have been drawn in that audit.
 - An upload changes no batch until the bytes that were sent have been saved in a file.
@@ -276,6 +282,8 @@ a sample is enlarged, its earlier draws are repeated, and it's left alone if one
   REVIEWS.md). To be sure that the right bytes arrived, compare the reply's `scan_sha256` with your
   file's.
 - That the same file mends a scan, and that uploads leave the disk's reserve alone.
+- That a good scan is `intact` or gets 503 while it's uploaded again, touched, linked or replaced by a
+  copy, and that a finding that gets 503 isn't saved (test/busy_scan.py).
 - Which file a scan is kept in, that an unreadable or longer one is called damaged, and the statuses
   of a refused download.
 - The order of the lists, the report's batches and the sample's draws, and the `size` in each list

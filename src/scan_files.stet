@@ -95,7 +95,7 @@ fn check_room(size: Size) {
 
 // Whether a read that failed for this reason has shown that the file has grown, or can't be read.
 // `:other` is a failing disk, and `:invalid` a loop of links.
-spec fn shows_damage(reason: system.FsError) -> Bool {
+fn shows_damage(reason: system.FsError) -> Bool {
   reason is :too_large | :denied | :is_folder | :not_file | :not_folder | :invalid | :other
 }
 
@@ -126,10 +126,15 @@ pub fn read(request: Request, expected: Scan?) -> Reading {
     (result is :missing) == (expected is none or io.read failed io.Error { reason: :missing, .. })
   }
 
-  // It gives no verdict just when the disk or the server is busy, or the request is canceled.
+  // It gives no verdict just when the server is busy, or the read has shown nothing about the file.
   claim fails
     == (Request.compute failed _
-      or any io.read(_, _) failed e { e.reason.is_transient() or e.reason is :canceled })
+      or any io.read(_, _) failed e { e.reason is not :missing and not shows_damage(e.reason) })
+
+  // A busy disk, a canceled request and a file that's in use never count against a scan.
+  claim every io.read(_, _) failed e {
+    if e.reason.is_transient() or e.reason is :canceled | :changed { fails }
+  }
 
   scan = expected else return :missing
   contents = io.read("{folder()}/{scan.sha256}", max_bytes: scan.size) catch e {
@@ -138,9 +143,11 @@ pub fn read(request: Request, expected: Scan?) -> Reading {
     // These say nothing about the file, so the caller has to ask again.
     if e.reason.is_transient() or e.reason is :canceled { fail e }
 
-    // It has grown, or the disk can't give it back.
     Log.line("can't read a scan: {e}")
-    return :damaged
+    if shows_damage(e.reason) { return :damaged }
+
+    // Even a good file fails with `:changed` if it keeps being uploaded again or touched meanwhile.
+    fail error.new(503, "a scan's file is in use", code: "busy")
   }
 
   found = request.compute(() => Scan.of(contents))

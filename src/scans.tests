@@ -252,6 +252,33 @@ test "whatever became of a frozen scan, the same file mends it for good, and har
   })
 }
 
+type Obstacle = folder | pipe | loop_of_links | file_for_the_folder
+
+fn obstruct(obstacle: Obstacle, hash: Str) {
+  file: Path = "data/scans/{hash}"
+  io.remove(file)
+  match obstacle {
+    :folder => io.make_folders(file)
+    :pipe => file_details.make_pipe(file, 0o600)
+    :loop_of_links =>
+      file_details.make_symlink_below(io.Folder.open_to_edit("data/scans"), hash, hash)
+    :file_for_the_folder => {
+      io.remove_tree("data/scans")
+      io.save("data/scans", "sheet of P3")
+    }
+  }
+}
+
+test "what can never be read as a file is called damaged, and doesn't hold up the list" {
+  obstacle = each(Obstacle.all)
+  with_server(() => {
+    ada = admin()
+    audit = county.drawn_audit(ada, 1)
+    main_host().run_function(() => obstruct(obstacle, hash_of("sheet of P3")))
+    expect ada.get("{audit}/selections").text_at("selections.0.scan") == "damaged"
+  })
+}
+
 const reserve = 200 << 20
 
 fn set_free_bytes(bytes: Int) {
