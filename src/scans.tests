@@ -131,14 +131,44 @@ test "the rest of a resumed upload doesn't take the whole scan's place" {
 
 type Sheet = List<u8> where it.size > 0
 
-// How an HTTP client can send a file. Its `content-type` may be the file's own, or just a default.
-type Sending = whole(SheetType) | range(from: u8, size: u8) | form | compressed(Coding)
+// How an HTTP client can send a file.
+type Sending =
+  | whole(SheetType, Spelling)
+  | range(from: u8, size: u8)
+  | form(FormType, Spelling)
+  | compressed(Coding)
 
 table SheetType | header: Str {
   pdf           | "application/pdf"
   bytes         | "application/octet-stream"
-  default       | "application/x-www-form-urlencoded"
-  archive       | "multipart/related; boundary=b"
+  text          | "text/plain"
+  not_multipart | "application/multipart"
+  not_a_form    | "application/x-www-form-urlencoded-scan"
+}
+
+table FormType | header: Str {
+  url_encoded  | "application/x-www-form-urlencoded"
+  form_data    | "multipart/form-data"
+  mixed        | "multipart/mixed"
+  related      | "multipart/related"
+  made_up      | "multipart/x-scans"
+}
+
+// None of this changes what a `content-type` means.
+data Spelling { is_upper: Bool, parameters: Parameters }
+
+table Parameters | text: Str {
+  absent         | ""
+  boundary       | "; boundary=b"
+  several        | " ;charset=UTF-8;boundary=b"
+  file_type      | `; type="application/pdf"`
+  form_type      | `; type="multipart/mixed"`
+  cut_short      | "; boundary"
+}
+
+fn Spelling.of(self, media_type: Str) -> Text {
+  header = "{media_type}{@parameters.text}"
+  if @is_upper { header.upper_ascii() } else { header }
 }
 
 type Coding = identity | gzip | gzip_twice
@@ -146,16 +176,21 @@ type Coding = identity | gzip | gzip_twice
 // Returns the reply, and whether the body that was sent is the file itself.
 fn send(clerk: TestClient, path: Str, sheet: Sheet, how: Sending) -> (Reply, Bool) {
   (name, value, body): (Text, Text, List<u8>) = match how {
-    :whole(sheet_type) => ("content-type", sheet_type.header, sheet)
+    :whole(sheet_type, spelling) => ("content-type", spelling.of(sheet_type.header), sheet)
     :range(from, size) => {
       first = Int(from) % sheet.size
       last = min(first + size, sheet.size - 1)
       ("content-range", "bytes {first}-{last}/{sheet.size}", copy sheet[first..last + 1])
     }
 
-    :form => {
-      form = multipart.encode([:file("scan", "P1.pdf", "application/pdf", sheet)])
-      ("content-type", form.content_type, form.body)
+    :form(form_type, spelling) => {
+      wrapped = if form_type is :url_encoded {
+        concat(["scan=", sheet.percent_encode()])
+      } else {
+        multipart.encode([:file("scan", "P1.pdf", "application/pdf", sheet)]).body
+      }
+
+      ("content-type", spelling.of(form_type.header), wrapped)
     }
 
     :compressed(:identity) => ("content-encoding", "identity", sheet)
