@@ -33,6 +33,7 @@
 17. The totals of all the boxes add up to those of the whole report.
 18. A scan whose file can be read and has the right bytes throughout is never called damaged or
     missing, whatever else is going on.
+19. A refused upload leaves the batch's scan as it was.
 
 ## Other rules
 - Draws are with replacement. So a sample's size counts draws, and a batch can be drawn more than
@@ -59,7 +60,8 @@
   It's in an upload's reply, and in the batch wherever staff list, add or correct one. An audit's
   `batches_with_shared_scans` counts those where it isn't null. Batches without scans share nothing.
 - An upload's body is the file itself. A piece of one (`Content-Range`) gets 400, and a form or a
-  `Content-Encoding` gets 415.
+  `Content-Encoding` gets 415. A form gets that even if it's empty or a piece. A `Content-Type` that
+  isn't UTF-8 gets 400, whatever it names.
 - No scan's file is ever deleted. An upload gets 507 if it would leave under 200 MiB of the disk,
   even one that would mend a scan, and 503 if other uploads keep it from the disk for 20 s.
 - One supervisor enters the seed. The safeguard is that the hash is read out and the dice are rolled

@@ -116,6 +116,19 @@ upload's reply and each listed batch have `same_scan_as`, which is the first oth
 whose scan has the same hash, or null. `GET …` counts those as `batches_with_shared_scans`. **Look
 at that before the freeze,** since no new scan is accepted afterward.
 
+## Uploading a scan
+Send the file itself as the body, in either of these ways:
+```sh
+call -T P1.pdf $AUDIT/batches/P1/scan
+call -X PUT --data-binary @P1.pdf -H 'Content-Type: application/pdf' $AUDIT/batches/P1/scan
+```
+An upload whose `Content-Type` is `application/x-www-form-urlencoded` or any `multipart/` type gets
+415 `wrapped_scan` and changes nothing, whatever its letters' case or its parameters. Those are what
+curl's `-d`, `--data-urlencode`, `-F` and a bare `--data-binary` send. Any other type will do, or none.
+
+**A form that's sent under another type can't be noticed,** and is saved as the scan. To be sure that
+the right bytes arrived, compare the reply's `scan_sha256` with your file's.
+
 ## Findings and sign-offs
 A finding's `result` is `matches`, `differs`, `paper_not_found` or `scan_unusable`. All but `matches`
 need a `note`, which can't be blank and has at most 1,000 characters. The service adds its number in
@@ -277,10 +290,8 @@ a sample is enlarged, its earlier draws are repeated, and it's left alone if one
   (slow/largest.py times them).
 - That uploads and pages stay quick when 100,000 batches have one scan (slow/one_scan.py).
 - The text that's hashed for a draw, which a Python script compares with the method above.
-- That an upload is refused if its headers say that it's a piece of a file, a multipart form or
-  compressed. A URL-encoded form, as `curl -d` sends, isn't caught and is saved as the scan (see
-  REVIEWS.md). To be sure that the right bytes arrived, compare the reply's `scan_sha256` with your
-  file's.
+- That an upload is refused if its headers say that it's a piece of a file, a form or compressed, and
+  that a refused upload leaves the batch's scan as it was.
 - That the same file mends a scan, and that uploads leave the disk's reserve alone.
 - That a good scan is `intact` or gets 503 while it's uploaded again, touched, linked or replaced by a
   copy, and that a finding that gets 503 isn't saved (test/busy_scan.py).

@@ -30,6 +30,7 @@ fn upload(clerk: Clerk, request: Request, audit: Str, batch: Str, body: http.Bod
 
   claim before with_scan(_, _, _, scan) { has_hash(body.bytes, scan.sha256) }
 
+  check_is_not_form(request)
   error.check(not body.bytes.is_empty(), "the scan is empty", code: "empty_scan")
   check_is_whole_file(request, body.bytes.size)
   scan = request.compute(() => Scan.of(body.bytes))
@@ -45,6 +46,18 @@ fn upload(clerk: Clerk, request: Request, audit: Str, batch: Str, body: http.Bod
   })
 }
 
+// This goes by the type alone, since a scan may hold any bytes, even ones that look like a form.
+fn check_is_not_form(request: Request) {
+  media_type = request.media_type() else return
+  if media_type == "application/x-www-form-urlencoded" or media_type.starts_with("multipart/") {
+    fail error.new(
+      415,
+      "send the file itself and not a form: use curl -T FILE, or give the file's own Content-Type",
+      code: "wrapped_scan",
+    )
+  }
+}
+
 // The body is saved as it is, so it can't be a piece of the file, or the file in a wrapper.
 fn check_is_whole_file(request: Request, size: Size) {
   if request.header("content-range") is some(range) and range != "bytes 0-{size - 1}/{size}" {
@@ -52,7 +65,7 @@ fn check_is_whole_file(request: Request, size: Size) {
   }
 
   coding = request.header("content-encoding") else "identity"
-  if not coding.equals_no_case_ascii("identity") or request.media_type() == "multipart/form-data" {
+  if not coding.equals_no_case_ascii("identity") {
     fail error.new(415, "send the file itself, with no form or encoding", code: "wrapped_scan")
   }
 }

@@ -129,6 +129,18 @@ test "the rest of a resumed upload doesn't take the whole scan's place" {
   })
 }
 
+test "a form is refused as one, even if it's empty or says that it's a piece" {
+  with_server(() => {
+    ada = admin()
+    audit = new_audit(ada)
+    add_batch(ada, audit, "P1", 10)
+    path = "{audit}/batches/P1/scan"
+    as_form = ada.with_header("content-type", "application/x-www-form-urlencoded")
+    expect as_form.put(path, "").status() == 415
+    expect as_form.with_header("content-range", "bytes 5-7/8").put(path, "abc").status() == 415
+  })
+}
+
 type Sheet = List<u8> where it.size > 0
 
 // How an HTTP client can send a file.
