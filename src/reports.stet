@@ -135,9 +135,15 @@ fn inspect(request: Request, selected: Selected) -> Selection {
   }
 }
 
+// Neither list reads a scan again, however many batches or boxes share it.
+spec fn was_checked(scan: Scan?) -> Bool {
+  any scan_files.read(_, earlier) returned _ { earlier == scan }
+}
+
 data SelectionList is Json { size: Int, selections: List<Selection> }
 
 fn selections(_: SignedIn<Text>, request: Request, audit: Str) -> SelectionList {
+  claim before scan_files.read(_, scan) { not was_checked(scan) }
   claim if succeeds {
     any selected_in(_, of_audit) returned selected {
       of_audit == audit and are_reports_on(result.selections, selected)
@@ -259,6 +265,7 @@ fn inspect_boxes(request: Request, fetches: [Fetch]) -> List<BoxList> {
 }
 
 fn retrieval_list(_: Clerk, request: Request, audit: Str, wanted: Wanted) -> RetrievalList {
+  claim before scan_files.read(_, scan) { not was_checked(scan) }
   claim if succeeds {
     any to_fetch(_, of_audit, as_wanted) returned fetches {
       of_audit == audit and as_wanted == wanted and are_lists_of(result.boxes, fetches)
