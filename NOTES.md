@@ -34,6 +34,7 @@
 18. A scan whose file can be read and has the right bytes throughout is never called damaged or
     missing, whatever else is going on.
 19. A refused upload leaves the batch's scan as it was.
+20. A scan is called intact only if its file was checked for that very request.
 
 ## Other rules
 - Draws are with replacement. So a sample's size counts draws, and a batch can be drawn more than

@@ -247,6 +247,8 @@ account that it's given. That this lets an admin remove just the earlier ones is
 - So does the retrieval list, where each is under its own box and no box comes twice. `after_draw`
   leaves out just the batches that one of those earlier draws selected, and `unchecked` just those
   that have a finding.
+- Each verdict comes from a read in that very request, and no scan is read twice for one list, however
+  many batches or boxes share it.
 
 **Proved of findings** (src/findings.stet): up to the moment of saving, a new finding has the result and
 note that were sent, and the state in which that batch's own scan was just found. That it's then saved
@@ -289,6 +291,7 @@ a sample is enlarged, its earlier draws are repeated, and it's left alone if one
 - That findings, the whole report, a box's report and sign-offs work in the largest audit
   (slow/largest.py times them).
 - That uploads and pages stay quick when 100,000 batches have one scan (slow/one_scan.py).
+- That a list of 60 batches with one scan takes about as long as its download (test/shared_scan.py).
 - The text that's hashed for a draw, which a Python script compares with the method above.
 - That an upload is refused if its headers say that it's a piece of a file, a form or compressed, and
   that a refused upload leaves the batch's scan as it was.

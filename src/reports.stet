@@ -1,5 +1,5 @@
 // The lists of selected batches: one for observers, and one by box for the staff who fetch them.
-// Both read every selected scan, so what they say of it is true at the time of asking.
+// Both read each different scan once, so what they say of it is true at the time of asking.
 import json { Json }
 import server/http { Request, SignedIn }
 import server/verbs { Verbs }
@@ -98,18 +98,20 @@ pub fn sample_size(state: State, audit: Str) -> Int {
 data Selection { batch: Text, ballots: Int, draws: List<Int>, scan: ScanStatus, scan_sha256: Text? }
 Selection is Json { writes_null = true }
 
+spec fn was_read_as(scan: Scan?, status: ScanStatus) -> Bool {
+  any scan_files.read(_, expected) returned reading {
+    expected == scan
+      and (status, reading) is (:intact, :intact(_)) | (:missing, :missing) | (:damaged, :damaged)
+  }
+}
+
 // It shows that batch, with what a read of that batch's own scan found.
 spec fn is_report_on(shown: Selection, selected: Selected) -> Bool {
   shown.batch == selected.id
     and shown.ballots == selected.ballots
     and shown.draws == selected.draws
     and shown.scan_sha256 == selected.scan?.sha256
-    and any scan_files.read(_, expected) returned reading {
-      expected == selected.scan
-        and (shown.scan, reading) is (:intact, :intact(_))
-          | (:missing, :missing)
-          | (:damaged, :damaged)
-    }
+    and was_read_as(selected.scan, shown.scan)
 }
 
 // Whatever became of its scan, no batch is left out or swapped for another.
@@ -117,27 +119,41 @@ spec fn are_reports_on(shown: [Selection], selected: [Selected]) -> Bool {
   shown.size == selected.size and every i, it in selected { is_report_on(shown[i], it) }
 }
 
-fn inspect_all(request: Request, selected: [Selected]) -> List<Selection> {
-  claim if succeeds { are_reports_on(result, selected) }
-
-  selected.map(it => inspect(request, it))
-}
-
-fn inspect(request: Request, selected: Selected) -> Selection {
-  claim if succeeds { is_report_on(result, selected) }
-
-  Selection {
-    batch: selected.id,
-    ballots: selected.ballots,
-    draws: selected.draws,
-    scan: scan_files.read(request, selected.scan).status(),
-    scan_sha256: selected.scan?.sha256,
-  }
-}
-
 // Neither list reads a scan again, however many batches or boxes share it.
 spec fn was_checked(scan: Scan?) -> Bool {
   any scan_files.read(_, earlier) returned _ { earlier == scan }
+}
+
+// What one request found of each scan. It's never kept for the next, which has to see any new harm.
+type Verdicts = Map<Scan?, ScanStatus>
+
+fn check_scans(request: Request, selected: [Selected]) -> Verdicts {
+  claim before scan_files.read(_, scan) { not was_checked(scan) }
+  claim if succeeds {
+    every scan, status in result { was_read_as(scan, status) }
+  }
+
+  var verdicts = Verdicts()
+  for it in selected {
+    invariant every scan, status in verdicts { was_read_as(scan, status) }
+    invariant every scan_files.read(_, scan) returned _ { verdicts.has(scan) }
+
+    if not verdicts.has(it.scan) {
+      verdicts[it.scan] = scan_files.read(request, it.scan).status()
+    }
+  }
+
+  verdicts
+}
+
+fn report_on(selected: [Selected], verdicts: Verdicts) -> List<Selection> {
+  selected.map(it => Selection {
+    batch: it.id,
+    ballots: it.ballots,
+    draws: it.draws,
+    scan: verdicts.get(it.scan) else panic("every listed batch's scan has been checked"),
+    scan_sha256: it.scan?.sha256,
+  })
 }
 
 data SelectionList is Json { size: Int, selections: List<Selection> }
@@ -152,7 +168,7 @@ fn selections(_: SignedIn<Text>, request: Request, audit: Str) -> SelectionList 
 
   (size, selected) =
     database.read(request, state => (sample_size(state, audit), selected_in(state, audit)))
-  SelectionList { size, selections: inspect_all(request, selected) }
+  SelectionList { size, selections: report_on(selected, check_scans(request, selected)) }
 }
 
 data Wanted is http.Query {
@@ -261,7 +277,8 @@ spec fn are_lists_of(shown: [BoxList], fetches: [Fetch]) -> Bool {
 fn inspect_boxes(request: Request, fetches: [Fetch]) -> List<BoxList> {
   claim if succeeds { are_lists_of(result, fetches) }
 
-  fetches.map(it => BoxList { box: it.box, batches: inspect_all(request, it.batches) })
+  verdicts = check_scans(request, fetches.flat_map(it => it.batches))
+  fetches.map(it => BoxList { box: it.box, batches: report_on(it.batches, verdicts) })
 }
 
 fn retrieval_list(_: Clerk, request: Request, audit: Str, wanted: Wanted) -> RetrievalList {

@@ -1,7 +1,7 @@
-import server/scenarios { Reply, remove_file, write_file }
+import server/scenarios { Reply, TestClient, remove_file, write_file }
 import ./county {
-  add_finding, admin, drawn_audit, drawn_batches, hash_of, new_audit, put_size, scan_file,
-  seeded_audit, upload_scan, with_server,
+  add_batch, add_finding, admin, drawn_audit, drawn_batches, freeze, hash_of, known_seed, new_audit,
+  put_seed, put_size, scan_file, seeded_audit, upload_scan, with_server,
 }
 
 with scenarios
@@ -97,4 +97,35 @@ test "the retrieval list can leave out what has a finding, and the boxes that ar
     expect ada.get(list).body == whole and ada.get("{list}?unchecked=false").body == whole
     expect ada.get("{other}/retrieval-list?unchecked=true").body == whole
   })
+}
+
+test "harm to a shared scan shows in the very next list, for just the batches that share it" {
+  with_server(() => {
+    ada = admin()
+    audit = new_audit(ada)
+    for i, scan in ["sheets", "other", "sheets"] {
+      add_batch(ada, audit, "P{i}", 10, box: i / 2)
+      expect upload_scan(ada, audit, "P{i}", scan).status() == 200
+    }
+
+    expect freeze(ada, audit).status() == 200
+    expect put_seed(ada, audit, known_seed).status() == 200
+    expect put_size(ada, audit, 30).status() == 200
+    expect statuses_in_both_lists(ada, audit) == "intact intact intact"
+    write_file(scan_file("sheets"), "sheetz")
+    expect statuses_in_both_lists(ada, audit) == "damaged intact damaged"
+    remove_file(scan_file("sheets"))
+    expect statuses_in_both_lists(ada, audit) == "missing intact missing"
+    expect upload_scan(ada, audit, "P2", "sheets").status() == 200
+    expect statuses_in_both_lists(ada, audit) == "intact intact intact"
+  })
+}
+
+// They're in the order of the batches' ids.
+fn statuses_in_both_lists(staff: TestClient, audit: Str) -> Text {
+  selections = json.decode<SelectionList>(staff.get("{audit}/selections").body).selections
+  boxes = json.decode<RetrievalList>(staff.get("{audit}/retrieval-list").body).boxes
+  by_id = selections.sorted_by(it => it.batch[..])
+  expect boxes.flat_map(it => it.batches) == by_id
+  by_id.map(it => it.scan.name).join(" ")
 }
