@@ -1,0 +1,118 @@
+// Restores a backup, and then follows README.md's steps under "After a restore".
+import json
+import server/scenarios { TestClient, kill, main_host, remove_file, start, write_file }
+import ./results { Report }
+import ./county {
+  add_batch, add_finding, admin, freeze, hash_of, new_audit, put_seed, put_size, sign_off,
+  upload_scan, with_server,
+}
+
+with scenarios
+
+const seed = "61542316425361425361"
+
+data Scene { ada: TestClient, audit: Text }
+
+fn Scene.frozen() -> Scene {
+  ada = admin()
+  audit = new_audit(ada)
+  for (id, ballots) in [("P1", 412), ("P2", 95), ("P3", 200), ("P4", 0)] {
+    add_batch(ada, audit, id, ballots)
+  }
+
+  expect upload_scan(ada, audit, "P1", "sheet one").status() == 200
+  expect upload_scan(ada, audit, "P3", "sheet three").status() == 200
+  expect freeze(ada, audit).status() == 200
+  Scene { ada, audit }
+}
+
+fn Scene.report(self) -> Report { json.decode<Report>(@ada.get("{@audit}/report").body) }
+
+// The store's files, which leave out the scans.
+fn store_files() -> Map<Text, List<u8>> {
+  var files = main_host().edit_disk(disk => disk.files)
+  files.retain((path, _) => path.starts_with("data/state"))
+  files
+}
+
+fn restore(backup: Map<Text, List<u8>>) {
+  kill()
+  for path, _ in store_files() { remove_file(path) }
+  for path, contents in backup { write_file(path, contents) }
+  start([])
+}
+
+// What the county keeps outside the server.
+data Copies { manifest_sha256: Text, records: List<Text>, report: Report }
+
+fn Scene.copies(self) -> Copies {
+  report = @report()
+  Copies {
+    manifest_sha256: @ada.get(@audit).text_at("freeze.manifest_sha256"),
+    records: report.sign_offs.map(it => @ada.get("{@audit}/sign-offs/{it.round}").body),
+    report,
+  }
+}
+
+// Keep this in step with README.md.
+fn Scene.follow_the_steps(self, kept: Copies) {
+  expect @ada.get(@audit).text_at("freeze.manifest_sha256") == kept.manifest_sha256
+  expect put_seed(@ada, @audit, seed).status() == 200
+  expect put_size(@ada, @audit, kept.report.size).status() == 200
+
+  for record in kept.records[@report().sign_offs.size..] {
+    lines = record.lines()[1..].map(line => Line.of(line))
+    expect put_size(@ada, @audit, lines.sum(it => it.times_drawn)).status() == 200
+    for line in lines { @enter_findings(kept, line.batch, line.finding) }
+    expect sign_off(@ada, @audit).text_at("record_sha256") == hash_of(record)
+  }
+
+  for it in kept.report.batches { @enter_findings(kept, it.batch, it.findings.size) }
+}
+
+data Line { batch: Text, times_drawn: Int, finding: Int }
+
+fn Line.of(text: Str) -> Line {
+  [batch, _, _, times_drawn, finding, _, _] = text.split(',').list() else panic("it has 7 columns")
+  Line { batch, times_drawn: number(times_drawn), finding: number(finding) }
+}
+
+fn number(cell: Str) -> Int { cell.to_int() else panic("it's a number") }
+
+// Enters the batch's lost findings, up to the one with the number `last`.
+fn Scene.enter_findings(self, kept: Copies, batch: Str, last: Int) {
+  all = kept.report.batches.first_where(it => it.batch == batch) else panic("it was drawn")
+  saved = @ada.get("{@audit}/batches/{batch}/findings").int_at("findings.size")
+  for lost in all.findings[saved..last] {
+    expect add_finding(@ada, @audit, batch, lost.result.name, "Entered again").status() == 201
+  }
+}
+
+test "the steps bring back both rounds after a restore from before the seed" {
+  with_server(() => {
+    scene = Scene.frozen()
+    Scene { ada, audit } = scene
+    backup = store_files()
+    expect put_seed(ada, audit, seed).status() == 200
+    expect put_size(ada, audit, 3).status() == 200
+    for id in ["P1", "P3"] {
+      expect add_finding(ada, audit, id, "matches").status() == 201
+    }
+
+    expect sign_off(ada, audit).status() == 201
+    expect put_size(ada, audit, 5).status() == 200
+    expect add_finding(ada, audit, "P2", "scan_unusable", "Never scanned").status() == 201
+    expect sign_off(ada, audit).status() == 201
+    kept = scene.copies()
+
+    restore(backup)
+    expect ada.get("{audit}/report").text_at("error") == "no_seed"
+    scene.follow_the_steps(kept)
+    expect scene.report().sign_offs.map(it => "{it.size} {it.record_sha256}") == [
+      "3 bbdc74504164708a9c4c550ab4055748b15bf81eb97b087631d072d0096ebf92",
+      "5 ebef9a49ff60742c41933a15d764abc4812ff0739d38c347f370c120069e11dc",
+    ]
+
+    expect put_size(ada, audit, 3).status() == 409
+  })
+}
