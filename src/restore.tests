@@ -2,14 +2,17 @@
 import json
 import server/scenarios { TestClient, kill, main_host, remove_file, start, write_file }
 import ./results { Report }
+import ./scan_files { ScanStatus }
+import ./state { Result }
 import ./county {
-  add_batch, add_finding, admin, freeze, hash_of, new_audit, put_seed, put_size, sign_off,
-  upload_scan, with_server,
+  add_batch, add_finding, admin, freeze, hash_of, new_audit, put_seed, put_size, scan_file,
+  sign_off, upload_scan, with_server,
 }
 
 with scenarios
 
 const seed = "61542316425361425361"
+const sheets: List<(Text, Text)> = [("P1", "sheet one"), ("P3", "sheet three")]
 
 data Scene { ada: TestClient, audit: Text }
 
@@ -20,8 +23,7 @@ fn Scene.frozen() -> Scene {
     add_batch(ada, audit, id, ballots)
   }
 
-  expect upload_scan(ada, audit, "P1", "sheet one").status() == 200
-  expect upload_scan(ada, audit, "P3", "sheet three").status() == 200
+  for (id, sheet) in sheets { expect upload_scan(ada, audit, id, sheet).status() == 200 }
   expect freeze(ada, audit).status() == 200
   Scene { ada, audit }
 }
@@ -114,5 +116,72 @@ test "the steps bring back both rounds after a restore from before the seed" {
     ]
 
     expect put_size(ada, audit, 3).status() == 409
+  })
+}
+
+// Does nothing for a batch that has no scan.
+fn Scene.make_scan(self, batch: Str, status: ScanStatus) {
+  (_, sheet) = sheets.first_where(it => it.0 == batch) else return
+  expect upload_scan(@ada, @audit, batch, sheet).status() == 200
+  if status is :missing { remove_file(scan_file(sheet)) }
+  if status is :damaged { write_file(scan_file(sheet), "") }
+}
+
+type MoreDraws = Int where 0 <= it <= 3
+
+// Some more draws, then a finding for each batch that has none and for any that's checked again.
+data Round { more_draws: MoreDraws, checks: [Check; 3], is_signed: Bool }
+data Check { result: Result, scan: ScanStatus, is_repeated: Bool }
+
+fn Scene.play(self, round: Round) {
+  expect put_size(@ada, @audit, max(@report().size + round.more_draws, 1)).status() == 200
+  for i, it in @report().batches {
+    check = round.checks[i]
+    @make_scan(it.batch, check.scan)
+    if it.result is :unchecked or check.is_repeated {
+      is_intact = check.scan is :intact and it.batch != "P2"
+      found = if check.result.needs_intact_scan and not is_intact {
+        Result.scan_unusable
+      } else {
+        check.result
+      }
+
+      expect add_finding(@ada, @audit, it.batch, found.name, "A note").status() == 201
+    }
+  }
+
+  if round.is_signed { expect sign_off(@ada, @audit).status() is 200 | 201 }
+}
+
+// All of the report but who entered each thing and when.
+fn outcome(report: Report) -> List<Text> {
+  batches = report.batches.map(it => {
+    "{it.batch} {it.draws} {it.findings.map(found => (found.result, found.scan))}"
+  })
+
+  batches + report.sign_offs.map(it => "{it.size} {it.record_sha256}") + ["{report.signed_off}"]
+}
+
+type RoundIndex = Int where 0 <= it < 4
+
+test "whatever was done and whenever the backup was taken, the steps bring back every round" (
+  rounds: [Round; 4],
+  first_lost: RoundIndex,
+) {
+  set_time_limit(120s)
+  with_server(() => {
+    scene = Scene.frozen()
+    var backup = store_files()
+    expect put_seed(scene.ada, scene.audit, seed).status() == 200
+    for i, round in rounds {
+      scene.play(round)
+      if i + 1 == first_lost { backup = store_files() }
+    }
+
+    kept = scene.copies()
+    restore(backup)
+    scene.follow_the_steps(kept)
+    expect outcome(scene.report()) == outcome(kept.report)
+    expect scene.copies().records == kept.records
   })
 }
