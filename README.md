@@ -30,16 +30,32 @@ a backup from before these steps, take them again. Don't go back to such a versi
 new admin couldn't log in to it.
 
 ## After a restore
+A restore loses whatever came after the backup. So at each sign-off, keep a copy of the record and the
+report somewhere else, and of any notes that matter, since neither has those.
+
 A store that's restored or cut back to before an audit's seed has forgotten that seed, and will take
-any. Don't roll the dice again:
+any. Don't roll the dice again. **Don't enter the latest size until step 4,** since a sample can't
+shrink to an earlier round's. Have nobody else enter anything until you're done.
 1. Check that the `manifest_sha256` in `GET …` is the one that was read out. If the freeze was lost
    too, first put back any lost batches and scans, and freeze again.
-2. Enter the announced seed, and then the announced size. That gives the same draws as before.
-3. Correct again any box whose correction was lost.
+2. Enter the announced seed, which gives the same draws as before.
+3. Bring back each round that's no longer among the `sign_offs` in `GET …/report`. Take the oldest
+   first, and finish it before you start the next:
+   1. Enter that round's own size, which is the sum of `times_drawn` in its record.
+   2. As a supervisor, enter each batch's lost findings in their first order, up to the one whose
+      number is in the record's `finding` column. Include any that was overruled, since it has a
+      number too.
 
-Any restore also loses the findings and sign-offs that came after the backup. Enter them again, in
-their first order among the sample's sizes, and compare each `record_sha256` with the one that was
-read out. It will differ if a scan was lost or mended in between, so keep a copy of each record.
+      A finding records how its scan is as you enter it. So if that has changed, first make it what
+      the report says for that finding. For `intact`, upload the true file. For `missing`, move
+      `DATA/scans/HASH` aside, and for `damaged`, also put an empty file in its place. Afterward,
+      upload the true file again.
+   3. Sign off, and check that the `record_sha256` is the one that was read out. If it isn't, restore
+      the backup again and start over, since a sign-off can't be undone.
+4. Enter the latest announced size, and then any lost findings that came after the last sign-off.
+5. Correct again any box whose correction was lost.
+
+What you enter again has a new `by` and `at`, which aren't in a record.
 
 ## An audit from start to finish
 Here the admin plays every part.
@@ -305,6 +321,7 @@ a sample is enlarged, its earlier draws are repeated, and it's left alone if one
 - Signing in, and who may call each route.
 - That an admin can remove just the earlier ones, so that the newest stays, and that a removed one
   can't log in or be brought back.
+- That the steps after a restore bring back every round's record, for backups taken since the freeze.
 - Races, crashes and failing disks.
 
 That SHA-256 favors no ballot, and that nobody can find two files with one hash, is assumed.

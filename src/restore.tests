@@ -30,6 +30,14 @@ fn Scene.frozen() -> Scene {
 
 fn Scene.report(self) -> Report { json.decode<Report>(@ada.get("{@audit}/report").body) }
 
+// Does nothing for a batch that has no scan.
+fn Scene.make_scan(self, batch: Str, status: ScanStatus) {
+  (_, sheet) = sheets.first_where(it => it.0 == batch) else return
+  expect upload_scan(@ada, @audit, batch, sheet).status() == 200
+  if status is :missing { remove_file(scan_file(sheet)) }
+  if status is :damaged { write_file(scan_file(sheet), "") }
+}
+
 // The store's files, which leave out the scans.
 fn store_files() -> Map<Text, List<u8>> {
   var files = main_host().edit_disk(disk => disk.files)
@@ -60,7 +68,6 @@ fn Scene.copies(self) -> Copies {
 fn Scene.follow_the_steps(self, kept: Copies) {
   expect @ada.get(@audit).text_at("freeze.manifest_sha256") == kept.manifest_sha256
   expect put_seed(@ada, @audit, seed).status() == 200
-  expect put_size(@ada, @audit, kept.report.size).status() == 200
 
   for record in kept.records[@report().sign_offs.size..] {
     lines = record.lines()[1..].map(line => Line.of(line))
@@ -69,6 +76,7 @@ fn Scene.follow_the_steps(self, kept: Copies) {
     expect sign_off(@ada, @audit).text_at("record_sha256") == hash_of(record)
   }
 
+  expect put_size(@ada, @audit, kept.report.size).status() == 200
   for it in kept.report.batches { @enter_findings(kept, it.batch, it.findings.size) }
 }
 
@@ -86,6 +94,7 @@ fn Scene.enter_findings(self, kept: Copies, batch: Str, last: Int) {
   all = kept.report.batches.first_where(it => it.batch == batch) else panic("it was drawn")
   saved = @ada.get("{@audit}/batches/{batch}/findings").int_at("findings.size")
   for lost in all.findings[saved..last] {
+    @make_scan(batch, lost.scan)
     expect add_finding(@ada, @audit, batch, lost.result.name, "Entered again").status() == 201
   }
 }
@@ -117,14 +126,6 @@ test "the steps bring back both rounds after a restore from before the seed" {
 
     expect put_size(ada, audit, 3).status() == 409
   })
-}
-
-// Does nothing for a batch that has no scan.
-fn Scene.make_scan(self, batch: Str, status: ScanStatus) {
-  (_, sheet) = sheets.first_where(it => it.0 == batch) else return
-  expect upload_scan(@ada, @audit, batch, sheet).status() == 200
-  if status is :missing { remove_file(scan_file(sheet)) }
-  if status is :damaged { write_file(scan_file(sheet), "") }
 }
 
 type MoreDraws = Int where 0 <= it <= 3
