@@ -1,5 +1,5 @@
 import tasks
-import server/scenarios { anonymous, power_loss, start }
+import server/scenarios { anonymous, checkpoint, power_loss, start }
 import ./county {
   account_json, add_batch, admin, freeze, hire, new_audit, put_seed, seeded_audit, try_login,
   with_server,
@@ -110,6 +110,23 @@ test "the settings don't make an admin of an account that's there already" {
     restart_with_admin("sue")
     expect try_login("sue").text_at("role") == "supervisor"
     expect sue.delete(account_path("ada")).status() == 403
+  })
+}
+
+fn restart_warns(name: Str) -> Bool {
+  since = checkpoint()
+  restart_with_admin(name)
+  since.was_logged("no working admin has the admin's name")
+}
+
+test "a restart warns of a removed admin's name or a clerk's, and not of a working admin's" {
+  with_server(() => {
+    for name in ["ada", "bea", "ada"] { expect not restart_warns(name) }
+    expect admin().delete(account_path("bea")).status() == 403
+    _ = hire("cleo", "clerk")
+    expect county.log_in("bea").delete(account_path("ada")).status() == 204
+    expect restart_warns("ada") and try_login("ada").status() == 401
+    expect restart_warns("cleo") and try_login("cleo").text_at("role") == "clerk"
   })
 }
 
