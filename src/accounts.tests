@@ -113,9 +113,10 @@ test "the settings don't make an admin of an account that's there already" {
   })
 }
 
-fn restart_warns(name: Str) -> Bool {
+fn restart_warns(name: Str, in_capitals: Bool = false) -> Bool {
   since = checkpoint()
-  restart_with_admin(name)
+  spelling = if in_capitals { name.upper_ascii() } else { name }
+  start(["ADMIN_NAME={spelling}", "ADMIN_PASSWORD={name} password"])
   since.was_logged("no working admin has the admin's name")
 }
 
@@ -127,6 +128,42 @@ test "a restart warns of a removed admin's name or a clerk's, and not of a worki
     expect county.log_in("bea").delete(account_path("ada")).status() == 204
     expect restart_warns("ada") and try_login("ada").status() == 401
     expect restart_warns("cleo") and try_login("cleo").text_at("role") == "clerk"
+  })
+}
+
+type Person = ada | bea | cy
+type Step = restart(in_capitals: Bool) | hire(Role) | remove
+
+fn is_working_admin(person: Person) -> Bool {
+  login = try_login(person.name)
+  login.status() == 200 and login.text_at("role") == "admin"
+}
+
+test "whoever has come and gone, a start warns just when its name can't log in as an admin" (
+  steps: [(Person, Step); 6],
+) {
+  set_time_limit(120s)
+  with_server(() => {
+    var newest = admin()
+    var admins: List<Person> = [:ada]
+    for (person, step) in steps {
+      match step {
+        :restart(in_capitals) => {
+          warns = restart_warns(person.name, in_capitals)
+          expect warns == not is_working_admin(person)
+          if not warns and not admins.has(person) {
+            admins.push(person)
+            newest = county.log_in(person.name)
+          }
+        }
+
+        // These two may be refused, as when the name is taken or is the newest admin's.
+        :hire(role) => _ = newest.post("/accounts", account_json(person.name, role.name))
+        :remove => if try_login(person.name).status() == 200 {
+          _ = newest.delete(account_path(person.name))
+        }
+      }
+    }
   })
 }
 
