@@ -18,7 +18,9 @@ findings and sign-offs refuses data that has them.
 
 ## Replacing an admin
 1. Restart the server with a new `ADMIN_NAME` and `ADMIN_PASSWORD`. Choose a name that no account
-   has and no admin has ever had, or nobody is added.
+   has and no admin has ever had, or nobody is added. The log warns that "no working admin has the
+   admin's name" if it's another role's or a removed admin's. A working admin's name, even an earlier
+   one's, makes an ordinary restart with no warning.
 2. Log in as the new admin, and find the old one's `id` in `GET /accounts`.
 3. Send `DELETE /accounts/ID`. The old admin has every right until then. Afterward their tokens and
    password don't work, even if their name is put back in the settings.
@@ -320,7 +322,8 @@ a sample is enlarged, its earlier draws are repeated, and it's left alone if one
   and in the report.
 - Signing in, and who may call each route.
 - That an admin can remove just the earlier ones, so that the newest stays, and that a removed one
-  can't log in or be brought back.
+  can't log in or be brought back. That a start warns of the admin's name just when it isn't a working
+  admin's.
 - That the steps after a restore bring back every round's record, for backups taken since the freeze.
 - Races, crashes and failing disks.
 
