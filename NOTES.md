@@ -1,9 +1,7 @@
 # Notes
 
 ## Open questions
-- Should an observer get a box's report? Observers may read the report, and the ticket for `box=N`
-  doesn't say who may add that. But it would show them each drawn batch's box, and each correction,
-  against rules 6 and 9. So they get 403, unless the owner gives up those rules.
+None.
 
 ## Rules that must always hold
 1. The same manifest and seed always give the same draw, whatever order the batches came in.
