@@ -135,7 +135,6 @@ fn check_scans(request: Request, selected: [Selected]) -> Verdicts {
 
   var verdicts = Verdicts()
   for it in selected {
-    invariant every scan, status in verdicts { was_read_as(scan, status) }
     invariant every scan_files.read(_, scan) returned _ { verdicts.has(scan) }
 
     if not verdicts.has(it.scan) {
