@@ -2,8 +2,8 @@ import json { Json }
 import tasks
 import server/scenarios { TestClient, power_loss, start }
 import ./county {
-  add_batch, admin, batch_json, correct_batch, freeze, hash_of, hire, new_audit, put_seed, put_size,
-  upload_scan, with_server,
+  add_batch, admin, batch_json, correct_batch, drawn_batches, example_seed, freeze, frozen_example,
+  hash_of, hire, new_audit, put_seed, put_size, upload_scan, with_server,
 }
 
 with scenarios
@@ -121,18 +121,11 @@ test "when clerks upload one sheet for three batches at once, all but the first 
   })
 }
 
-// Its three draws are P1, P1 and P3, which are both in box 7.
-fn drawn_audit(ada: TestClient) -> Text {
-  audit = new_audit(ada)
-  for (id, ballots, box) in [("P1", 412, 7), ("P2", 95, 3), ("P3", 200, 7)] {
-    add_batch(ada, audit, id, ballots, box)
-    expect upload_scan(ada, audit, id, if id == "P2" { "sheet two" } else { "sheet one" }).status()
-      == 200
-  }
-
-  expect freeze(ada, audit).status() == 200
-  expect put_seed(ada, audit, "61542316425361425361").status() == 200
-  expect county.drawn_batches(put_size(ada, audit, 3)) == "P1 P1 P3"
+// Its three draws are P1, P1 and P3, which are both in box 7 and share a scan.
+fn example_with_shared_scan(ada: TestClient) -> Text {
+  audit = frozen_example(ada, ada, [("P1", "sheet one"), ("P2", "sheet two"), ("P3", "sheet one")])
+  expect put_seed(ada, audit, example_seed).status() == 200
+  expect drawn_batches(put_size(ada, audit, 3)) == "P1 P1 P3"
   audit
 }
 
@@ -156,7 +149,7 @@ fn observed(observer: TestClient, audit: Str) -> List<Text> {
 test "a supervisor corrects a box after the draw, which staff see at once and observers never do" {
   with_server(() => {
     (sue, olga) = (hire("sue", "supervisor"), hire("olga", "observer"))
-    audit = drawn_audit(admin())
+    audit = example_with_shared_scan(admin())
     expect retrievals(sue, audit) == ["7: P1 [1, 2], P3 [3]"]
     before = observed(olga, audit)
 
@@ -182,7 +175,7 @@ test "any other correction after the freeze is refused, and leaves the box as it
   with_server(() => {
     (ada, sue) = (admin(), hire("sue", "supervisor"))
     (cal, olga) = (hire("cal", "clerk"), hire("olga", "observer"))
-    audit = drawn_audit(ada)
+    audit = example_with_shared_scan(ada)
     expect correct_batch(ada, audit, "P3", 200, box: 2).status() == 200
     before = ada.get("{audit}/batches").body
 
@@ -193,7 +186,7 @@ test "any other correction after the freeze is refused, and leaves the box as it
 
     expect correct_batch(olga, audit, "P3", 200, box: 9).status() == 403
     expect correct_batch(sue, audit, "P3", 200, box: -1).status() == 400
-    expect correct_batch(sue, audit, "P4", 200, box: 9).status() == 404
+    expect correct_batch(sue, audit, "P9", 200, box: 9).status() == 404
     expect correct_batch(sue, audit, "P3", 200, box: 2).status() == 200
     expect ada.get("{audit}/batches").body == before
   })
@@ -202,7 +195,7 @@ test "any other correction after the freeze is refused, and leaves the box as it
 test "a box that's corrected while its scan is mended and the sample grows stays corrected" {
   with_server(() => {
     (ada, cal) = (admin(), hire("cal", "clerk"))
-    audit = drawn_audit(ada)
+    audit = example_with_shared_scan(ada)
     statuses = simulate(only: [], () => tasks.map_index(3, i => match i {
       0 => upload_scan(cal, audit, "P3", "sheet one").status()
       1 => correct_batch(ada, audit, "P3", 200, box: 2).status()

@@ -3,8 +3,8 @@ import json
 import server/scenarios { Reply, TestClient, kill, start }
 import ./results { Report }
 import ./county {
-  add_batch, add_finding, correct_batch, freeze, hire, new_audit, put_seed, put_size, sign_off,
-  totals_in, upload_scan, with_server,
+  add_finding, correct_batch, example_seed, frozen_example, hire, put_seed, put_size, sign_off,
+  totals_in, with_server,
 }
 
 with scenarios
@@ -26,21 +26,13 @@ test "each box's report follows its findings and corrections, and outlasts a res
 
 fn Scene.set_up() -> Scene {
   (sue, cleo) = (hire("sue", "supervisor"), hire("cleo", "clerk"))
-  audit = new_audit(sue)
-  for (id, ballots, box) in [("P1", 412, 7), ("P2", 95, 3), ("P3", 200, 7), ("P4", 0, 5)] {
-    add_batch(cleo, audit, id, ballots, box)
-  }
-
-  expect upload_scan(cleo, audit, "P1", "sheet one").status() == 200
-  expect upload_scan(cleo, audit, "P3", "sheet three").status() == 200
-  expect freeze(sue, audit).status() == 200
-  Scene { audit, sue, cleo }
+  Scene { audit: frozen_example(sue, cleo), sue, cleo }
 }
 
 fn Scene.enter_the_seed(self) {
   early = @ask(7)
   expect early.status() == 409 and early.text_at("error") == "no_seed"
-  expect put_seed(@sue, @audit, "61542316425361425361").status() == 200
+  expect put_seed(@sue, @audit, example_seed).status() == 200
   expect @report(7).size == 0 and @batches(7) == ""
 }
 

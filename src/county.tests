@@ -93,6 +93,30 @@ pub fn drawn_audit(supervisor: TestClient, size: Int) -> Text {
   audit
 }
 
+// The example audit's first draws are P1 P1 P3 P2 P1 P3.
+pub const example_seed = "61542316425361425361"
+
+pub const example_scans: List<(Text, Text)> = [("P1", "sheet one"), ("P3", "sheet three")]
+
+// The example audit, of P1 to P4. `scans` has the contents for each batch that gets a scan.
+pub fn frozen_example(
+  supervisor: TestClient,
+  clerk: TestClient,
+  scans: [(Text, Text)] = example_scans,
+) -> Text {
+  audit = new_audit(supervisor)
+  for (id, ballots, box) in [("P1", 412, 7), ("P2", 95, 3), ("P3", 200, 7), ("P4", 0, 5)] {
+    add_batch(clerk, audit, id, ballots, box)
+  }
+
+  for (id, contents) in scans {
+    expect upload_scan(clerk, audit, id, contents).status() == 200
+  }
+
+  expect freeze(supervisor, audit).status() == 200
+  audit
+}
+
 pub fn add_finding(staff: TestClient, audit: Str, id: Str, found: Str, note: Str? = none) -> Reply {
   var body = json.object().put("result", found)
   if note is some(text) { body = body.put("note", text) }

@@ -5,34 +5,24 @@ import ./results { Report }
 import ./scan_files { ScanStatus }
 import ./state { Result }
 import ./county {
-  add_batch, add_finding, admin, freeze, hash_of, new_audit, put_seed, put_size, scan_file,
-  sign_off, upload_scan, with_server,
+  add_finding, admin, example_scans, example_seed, frozen_example, hash_of, put_seed, put_size,
+  scan_file, sign_off, upload_scan, with_server,
 }
 
 with scenarios
-
-const seed = "61542316425361425361"
-const sheets: List<(Text, Text)> = [("P1", "sheet one"), ("P3", "sheet three")]
 
 data Scene { ada: TestClient, audit: Text }
 
 fn Scene.frozen() -> Scene {
   ada = admin()
-  audit = new_audit(ada)
-  for (id, ballots) in [("P1", 412), ("P2", 95), ("P3", 200), ("P4", 0)] {
-    add_batch(ada, audit, id, ballots)
-  }
-
-  for (id, sheet) in sheets { expect upload_scan(ada, audit, id, sheet).status() == 200 }
-  expect freeze(ada, audit).status() == 200
-  Scene { ada, audit }
+  Scene { ada, audit: frozen_example(ada, ada) }
 }
 
 fn Scene.report(self) -> Report { json.decode<Report>(@ada.get("{@audit}/report").body) }
 
 // Does nothing for a batch that has no scan.
 fn Scene.make_scan(self, batch: Str, status: ScanStatus) {
-  (_, sheet) = sheets.first_where(it => it.0 == batch) else return
+  (_, sheet) = example_scans.first_where(it => it.0 == batch) else return
   expect upload_scan(@ada, @audit, batch, sheet).status() == 200
   if status is :missing { remove_file(scan_file(sheet)) }
   if status is :damaged { write_file(scan_file(sheet), "") }
@@ -67,7 +57,7 @@ fn Scene.copies(self) -> Copies {
 // Keep this in step with README.md.
 fn Scene.follow_the_steps(self, kept: Copies) {
   expect @ada.get(@audit).text_at("freeze.manifest_sha256") == kept.manifest_sha256
-  expect put_seed(@ada, @audit, seed).status() == 200
+  expect put_seed(@ada, @audit, example_seed).status() == 200
 
   for record in kept.records[@report().sign_offs.size..] {
     lines = record.lines()[1..].map(line => Line.of(line))
@@ -104,7 +94,7 @@ test "the steps bring back both rounds after a restore from before the seed" {
     scene = Scene.frozen()
     Scene { ada, audit } = scene
     backup = store_files()
-    expect put_seed(ada, audit, seed).status() == 200
+    expect put_seed(ada, audit, example_seed).status() == 200
     expect put_size(ada, audit, 3).status() == 200
     for id in ["P1", "P3"] {
       expect add_finding(ada, audit, id, "matches").status() == 201
@@ -173,7 +163,7 @@ test "whatever was done and whenever the backup was taken, the steps bring back 
   with_server(() => {
     scene = Scene.frozen()
     var backup = store_files()
-    expect put_seed(scene.ada, scene.audit, seed).status() == 200
+    expect put_seed(scene.ada, scene.audit, example_seed).status() == 200
     for i, round in rounds {
       scene.play(round)
       if i + 1 == first_lost { backup = store_files() }

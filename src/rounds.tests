@@ -3,7 +3,7 @@ import json
 import server/scenarios { Reply, TestClient, kill, remove_file, start, write_file }
 import ./results { Report }
 import ./county {
-  add_batch, add_finding, admin, correct_batch, freeze, hash_of, hire, new_audit, put_seed,
+  add_finding, admin, correct_batch, example_seed, frozen_example, hash_of, hire, put_seed,
   put_size, scan_file, sign_off, totals_in, try_login, upload_scan, with_server,
 }
 
@@ -27,15 +27,8 @@ test "an audit is checked and signed off in three rounds, which outlast an accou
 
 fn Scene.set_up() -> Scene {
   (sue, cleo, olga) = (hire("sue", "supervisor"), hire("cleo", "clerk"), hire("olga", "observer"))
-  audit = new_audit(sue)
-  for (id, ballots, box) in [("P1", 412, 7), ("P2", 95, 3), ("P3", 200, 7), ("P4", 0, 3)] {
-    add_batch(cleo, audit, id, ballots, box)
-  }
-
-  expect upload_scan(cleo, audit, "P1", "sheet one").status() == 200
-  expect upload_scan(cleo, audit, "P3", "sheet three").status() == 200
-  expect freeze(sue, audit).status() == 200
-  expect put_seed(sue, audit, "61542316425361425361").status() == 200
+  audit = frozen_example(sue, cleo)
+  expect put_seed(sue, audit, example_seed).status() == 200
   Scene { audit, sue, cleo, olga }
 }
 
