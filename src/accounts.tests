@@ -41,8 +41,9 @@ test "a member replaces the password that the admin chose" {
   })
 }
 
-fn restart_with_admin(name: Str) {
-  start(["ADMIN_NAME={name}", "ADMIN_PASSWORD={name} password"])
+fn restart_with_admin(name: Str, in_capitals: Bool = false) {
+  spelling = if in_capitals { name.upper_ascii() } else { name }
+  start(["ADMIN_NAME={spelling}", "ADMIN_PASSWORD={name} password"])
 }
 
 fn account_path(name: Str) -> Text { "/accounts/{try_login(name).text_at("id")}" }
@@ -115,8 +116,7 @@ test "the settings don't make an admin of an account that's there already" {
 
 fn restart_warns(name: Str, in_capitals: Bool = false) -> Bool {
   since = checkpoint()
-  spelling = if in_capitals { name.upper_ascii() } else { name }
-  start(["ADMIN_NAME={spelling}", "ADMIN_PASSWORD={name} password"])
+  restart_with_admin(name, in_capitals)
   since.was_logged("no working admin has the admin's name")
 }
 

@@ -2,8 +2,8 @@ import json { Json }
 import tasks
 import server/scenarios { TestClient, power_loss, start }
 import ./county {
-  add_batch, admin, batch_json, correct_batch, drawn_batches, example_seed, freeze, frozen_example,
-  hash_of, hire, new_audit, put_seed, put_size, upload_scan, with_server,
+  add_batch, admin, batch_json, boxes_in, correct_batch, drawn_batches, example_seed, freeze,
+  frozen_example, hash_of, hire, new_audit, put_seed, put_size, upload_scan, with_server,
 }
 
 with scenarios
@@ -129,15 +129,6 @@ fn example_with_shared_scan(ada: TestClient) -> Text {
   audit
 }
 
-data Fetched is Json { batch: Text, draws: List<Int> }
-data BoxList is Json { box: Int, batches: List<Fetched> }
-data RetrievalList is Json { boxes: List<BoxList> }
-
-fn retrievals(staff: TestClient, audit: Str) -> List<Text> {
-  boxes = json.decode<RetrievalList>(staff.get("{audit}/retrieval-list").body).boxes
-  boxes.map(it => "{it.box}: {it.batches.map(one => "{one.batch} {one.draws}").join(", ")}")
-}
-
 fn observed(observer: TestClient, audit: Str) -> List<Text> {
   ["", "/manifest", "/sample", "/selections", "/batches/P3/scan"].map(path => {
     reply = observer.get("{audit}{path}")
@@ -150,7 +141,7 @@ test "a supervisor corrects a box after the draw, which staff see at once and ob
   with_server(() => {
     (sue, olga) = (hire("sue", "supervisor"), hire("olga", "observer"))
     audit = example_with_shared_scan(admin())
-    expect retrievals(sue, audit) == ["7: P1 [1, 2], P3 [3]"]
+    expect boxes_in(sue.get("{audit}/retrieval-list")) == ["7: P1 [1, 2] intact, P3 [3] intact"]
     before = observed(olga, audit)
 
     reply = correct_batch(sue, audit, "P3", 200, box: 2)
@@ -163,7 +154,8 @@ test "a supervisor corrects a box after the draw, which staff see at once and ob
       }
 
       expect sue.get("{audit}/batches").json_at("batches.2") == reply.body
-      expect retrievals(sue, audit) == ["2: P3 [3]", "7: P1 [1, 2]"]
+      expect boxes_in(sue.get("{audit}/retrieval-list"))
+        == ["2: P3 [3] intact", "7: P1 [1, 2] intact"]
       expect observed(olga, audit) == before
     }
 

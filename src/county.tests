@@ -134,6 +134,24 @@ pub fn drawn_batches(sample: Reply) -> Text {
   json.decode<Sample>(sample.body).draws.map(draw => draw.batch).join(" ")
 }
 
+data Listed is Json { batch: Text, draws: List<Int>, scan: Text }
+data Selections is Json { selections: List<Listed> }
+data ListedBox is Json { box: Int, batches: List<Listed> }
+data Retrievals is Json { boxes: List<ListedBox> }
+
+fn describe(batches: [Listed]) -> Text {
+  batches.map(it => "{it.batch} {it.draws} {it.scan}").join(", ")
+}
+
+pub fn selections_in(reply: Reply) -> Text {
+  describe(json.decode<Selections>(reply.body).selections)
+}
+
+// A line for each box of a retrieval list, such as "7: P1 [1, 2] intact, P3 [3] damaged".
+pub fn boxes_in(reply: Reply) -> List<Text> {
+  json.decode<Retrievals>(reply.body).boxes.map(it => "{it.box}: {describe(it.batches)}")
+}
+
 // Each total that isn't all 0, as batches/draws/ballots.
 pub fn totals_in(report: Reply) -> Text {
   totals = Standing.all.map(it => {

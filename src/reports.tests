@@ -1,22 +1,10 @@
 import server/scenarios { Reply, TestClient, remove_file, write_file }
 import ./county {
-  add_batch, add_finding, admin, drawn_audit, drawn_batches, freeze, hash_of, known_seed, new_audit,
-  put_seed, put_size, scan_file, seeded_audit, upload_scan, with_server,
+  add_batch, add_finding, admin, boxes_in, drawn_audit, drawn_batches, freeze, hash_of, known_seed,
+  new_audit, put_seed, put_size, scan_file, seeded_audit, selections_in, upload_scan, with_server,
 }
 
 with scenarios
-
-fn describe(selections: [Selection]) -> Text {
-  selections.map(it => "{it.batch} {it.draws} {it.scan.name}").join(", ")
-}
-
-fn selections_in(reply: Reply) -> Text {
-  describe(json.decode<SelectionList>(reply.body).selections)
-}
-
-fn boxes_in(reply: Reply) -> List<Text> {
-  json.decode<RetrievalList>(reply.body).boxes.map(it => "{it.box}: {describe(it.batches)}")
-}
 
 test "each selected batch is listed once, with its draws and no box" {
   with_server(() => {

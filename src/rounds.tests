@@ -3,8 +3,8 @@ import json
 import server/scenarios { Reply, TestClient, kill, remove_file, start, write_file }
 import ./results { Report }
 import ./county {
-  add_finding, admin, correct_batch, example_seed, frozen_example, hash_of, hire, put_seed,
-  put_size, scan_file, sign_off, totals_in, try_login, upload_scan, with_server,
+  add_finding, admin, boxes_in, correct_batch, example_seed, frozen_example, hash_of, hire,
+  put_seed, put_size, scan_file, sign_off, totals_in, try_login, upload_scan, with_server,
 }
 
 with scenarios
@@ -54,7 +54,7 @@ fn Scene.record_a_match(self) {
   reply = add_finding(@cleo, @audit, "P1", "matches")
   expect added(reply) == "1 intact" and reply.json_at("note") == "null"
   expect conflict(add_finding(@cleo, @audit, "P1", "matches")) == "already_checked"
-  expect @to_fetch("unchecked=true") == "7: P3"
+  expect boxes_in(@retrieval_list("unchecked=true")) == ["7: P3 [3] intact"]
   expect @cleo.get("{@audit}/retrieval-list").body == whole
   expect conflict(sign_off(@sue, @audit)) == "unchecked_batches"
 }
@@ -96,7 +96,8 @@ fn Scene.enlarge_for_round_2(self) {
   expect put_size(@sue, @audit, 5).status() == 200
   expect @batches() == "P1 P3 P2"
   expect @totals() == "matches 1/3/412, differs 1/1/200, unchecked 1/1/95"
-  expect @to_fetch("unchecked=true") == "3: P2" and @to_fetch("unchecked=true&after_draw=4") == ""
+  expect boxes_in(@retrieval_list("unchecked=true")) == ["3: P2 [4] missing"]
+  expect boxes_in(@retrieval_list("unchecked=true&after_draw=4")).is_empty()
   expect conflict(add_finding(@cleo, @audit, "P2", "differs", "Line 1")) == "scan_not_intact"
   expect added(add_finding(@cleo, @audit, "P2", "scan_unusable", "Never scanned")) == "1 missing"
   expect signed(sign_off(@sue, @audit)) == "round 2, size 5"
@@ -153,15 +154,7 @@ fn Scene.batches(self) -> Text { @report().batches.map(it => it.batch).join(" ")
 
 fn Scene.totals(self) -> Text { totals_in(@olga.get("{@audit}/report")) }
 
-fn Scene.to_fetch(self, query: Str) -> Text {
-  list = json.parse(@cleo.get("{@audit}/retrieval-list?{query}").body)
-  boxes = list.at("boxes").items().map(box => {
-    ids = box.at("batches").items().map(it => it.at("batch").text())
-    "{box.at("box").int()}: {ids.join(" ")}"
-  })
-
-  boxes.join(", ")
-}
+fn Scene.retrieval_list(self, query: Str) -> Reply { @cleo.get("{@audit}/retrieval-list?{query}") }
 
 fn conflict(reply: Reply) -> Text {
   expect reply.status() == 409
