@@ -41,6 +41,25 @@ test "a member replaces the password that the admin chose" {
   })
 }
 
+test "a password isn't replaced without the old one" {
+  with_server(() => {
+    change = `{"password":"a wrong guess","new_password":"only cal knows"}`
+    reply = hire("cal", "clerk").put("/password", change)
+    expect reply.status() == 403 and reply.text_at("error") == "bad_password"
+    expect try_login("cal").status() == 200
+  })
+}
+
+test "logging out ends just that session, and a restart doesn't bring it back" {
+  with_server(() => {
+    (first, second) = (hire("cal", "clerk"), county.log_in("cal"))
+    expect second.post("/logout", "").status() == 204
+    expect second.get("/audits").status() == 401 and first.get("/audits").status() == 200
+    start([])
+    expect second.get("/audits").status() == 401 and first.get("/audits").status() == 200
+  })
+}
+
 fn restart_with_admin(name: Str, in_capitals: Bool = false) {
   spelling = if in_capitals { name.upper_ascii() } else { name }
   start(["ADMIN_NAME={spelling}", "ADMIN_PASSWORD={name} password"])

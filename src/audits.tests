@@ -1,8 +1,8 @@
 import tasks
 import server/scenarios { anonymous, count_files_containing, kill, remove_file, start, stored_rows }
 import ./county {
-  add_batch, admin, batch_json, freeze, hash_of, hire, new_audit, scan_file, upload_scan,
-  with_server,
+  add_batch, admin, batch_json, download_name, drawn_example, freeze, hash_of, hire, new_audit,
+  scan_file, upload_scan, with_server,
 }
 
 with scenarios
@@ -21,6 +21,15 @@ test "an audit needs a name, and someone who is signed in" {
   with_server(() => {
     expect admin().post("/audits", `{"name":" "}`).status() == 400
     expect anonymous().post("/audits", `{"name":"May"}`).status() == 401
+  })
+}
+
+test "an audit's name has at most 200 characters, however many bytes they take" {
+  with_server(() => {
+    for (length, status) in [(200, 201), (201, 400)] {
+      body = json.object().put("name", "é".repeat(length)).finish()
+      expect admin().post("/audits", body).status() == status
+    }
   })
 }
 
@@ -45,6 +54,13 @@ test "a freeze publishes the manifest in the order of its ids, with its hash" {
     expect shown.int_at("ballots") == 42 and shown.int_at("batches") == 3
     expect shown.text_at("freeze.by") == "sue"
     expect olga.get("/audits").text_at("audits.1.name") == "May"
+  })
+}
+
+test "the manifest is downloaded as manifest.csv" {
+  with_server(() => {
+    ada = admin()
+    expect download_name(ada.get("{drawn_example(ada, 5)}/manifest")) == "manifest.csv"
   })
 }
 

@@ -23,6 +23,42 @@ test "a clerk adds, corrects and removes batches, which are listed in order of t
   })
 }
 
+test "a page has 200 batches, unless `limit` asks for 1 to 1,000" {
+  with_server(() => {
+    ada = admin()
+    audit = new_audit(ada)
+    ids = List.filled_by(201, i => "B{i.zero_pad(3)}")
+    for id in ids { add_batch(ada, audit, id, 10) }
+
+    first = ada.get("{audit}/batches")
+    expect json.decode<BatchPage>(first.body).batches.map(it => it.batch) == ids[..200]
+    last = ada.get("{audit}/batches?from={first.text_at("next")}")
+    expect last.int_at("batches.size") == 1 and last.text_at("batches.0.batch") == "B200"
+    expect last.json_at("next") == "null"
+    for limit in [0, 1_001] {
+      expect ada.get("{audit}/batches?limit={limit}").status() == 400
+    }
+  })
+}
+
+test "an id in another case can't be added or used until its batch is removed, and gets no scan" {
+  with_server(() => {
+    ada = admin()
+    audit = new_audit(ada)
+    add_batch(ada, audit, "P1", 10)
+    expect upload_scan(ada, audit, "P1", "sheet one").status() == 200
+    twin = ada.post("{audit}/batches", batch_json("p1", 10, 1))
+    expect twin.status() == 409 and twin.text_at("error") == "batch_exists"
+    expect correct_batch(ada, audit, "p1", 10, box: 2).status() == 404
+
+    expect ada.delete("{audit}/batches/P1").status() == 204
+    added = ada.post("{audit}/batches", batch_json("p1", 10, 1))
+    expect added.status() == 201 and added.json_at("scan_sha256") == "null"
+    scan = ada.get("{audit}/batches/p1/scan")
+    expect scan.status() == 404 and scan.text_at("error") == "scan_missing"
+  })
+}
+
 test "a batch that makes no sense, or that isn't there, is refused" {
   with_server(() => {
     ada = admin()

@@ -117,6 +117,13 @@ pub fn frozen_example(
   audit
 }
 
+pub fn drawn_example(supervisor: TestClient, size: Int) -> Text {
+  audit = frozen_example(supervisor, supervisor)
+  expect put_seed(supervisor, audit, example_seed).status() == 200
+  expect put_size(supervisor, audit, size).status() == 200
+  audit
+}
+
 pub fn add_finding(staff: TestClient, audit: Str, id: Str, found: Str, note: Str? = none) -> Reply {
   var body = json.object().put("result", found)
   if note is some(text) { body = body.put("note", text) }
@@ -125,6 +132,10 @@ pub fn add_finding(staff: TestClient, audit: Str, id: Str, found: Str, note: Str
 
 pub fn sign_off(supervisor: TestClient, audit: Str) -> Reply {
   supervisor.post("{audit}/sign-offs", "")
+}
+
+pub fn download_name(reply: Reply) -> Text {
+  reply.header("content-disposition").split('"').get(1) else panic("a download has a quoted name")
 }
 
 data Drawn is Json { batch: Text }

@@ -1,4 +1,4 @@
-// Tests of every route at once, including any that's added later.
+// Tests of the health check, and of every route at once, including any that's added later.
 import server/access_test { Customer }
 import server/request_search
 import server/scenarios { anonymous }
@@ -9,6 +9,13 @@ import ./county {
 }
 
 with scenarios
+
+test "anyone may ask whether the server is up" {
+  with_server(() => {
+    reply = anonymous().get("/healthz")
+    expect reply.status() == 200 and reply.body == "ok"
+  })
+}
 
 // Makes one audit that's still open, and one that has a sample.
 fn set_up_county(name: Str) -> Customer {

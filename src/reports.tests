@@ -1,7 +1,8 @@
 import server/scenarios { Reply, TestClient, remove_file, write_file }
 import ./county {
-  add_batch, add_finding, admin, boxes_in, drawn_audit, drawn_batches, freeze, hash_of, known_seed,
-  new_audit, put_seed, put_size, scan_file, seeded_audit, selections_in, upload_scan, with_server,
+  add_batch, add_finding, admin, boxes_in, drawn_audit, drawn_batches, drawn_example, freeze,
+  hash_of, known_seed, new_audit, put_seed, put_size, scan_file, seeded_audit, selections_in,
+  upload_scan, with_server,
 }
 
 with scenarios
@@ -46,6 +47,20 @@ test "a batch that's drawn again after the sample is enlarged isn't fetched agai
     expect reply.int_at("size") == 10
     expect boxes_in(reply) == ["2: P4 [4] missing", "9: P2 [3, 5, 10] intact", "10: P0 [2] intact"]
     expect ada.get("{new_audit(ada)}/retrieval-list").text_at("error") == "no_seed"
+  })
+}
+
+test "the retrieval list refuses a query that makes no sense, but not a draw that's yet to come" {
+  with_server(() => {
+    ada = admin()
+    list = "{drawn_example(ada, 5)}/retrieval-list"
+    for query in ["after_draw=-1", "after_draw=x", "unchecked=maybe"] {
+      expect ada.get("{list}?{query}").status() == 400
+    }
+
+    expect boxes_in(ada.get("{list}?after_draw=3")) == ["3: P2 [4] missing"]
+    empty = ada.get("{list}?after_draw=50")
+    expect empty.status() == 200 and empty.body == `{"size":5,"boxes":[]}`
   })
 }
 

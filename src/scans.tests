@@ -7,8 +7,8 @@ import server/scenarios {
   Reply, TestClient, count_files_containing, main_host, power_loss, remove_file, start, write_file,
 }
 import ./county {
-  add_batch, admin, hash_of, hire, new_audit, put_size, scan_file, seeded_audit, upload_scan,
-  with_server,
+  add_batch, admin, download_name, hash_of, hire, new_audit, put_size, scan_file, seeded_audit,
+  upload_scan, with_server,
 }
 
 with scenarios
@@ -29,6 +29,26 @@ test "a scan comes back as it was uploaded, after a correction and a power failu
     scan = ada.get("{audit}/batches/P1/scan")
     expect scan.body == "%PDF sharp" and scan.header("content-disposition").contains("P1.pdf")
     expect ada.get("{audit}/batches").text_at("batches.0.scan_sha256") == hash_of("%PDF sharp")
+  })
+}
+
+test "a download is named for its batch and its format" {
+  scans: List<(List<u8>, Text)> = [
+    ([0x89, 0x50, 0x4e, 0x47, 0x0d, 0x0a], "P1.png"),
+    ([0xff, 0xd8, 0xff, 0xe0], "P1.jpg"),
+    ([0x49, 0x49, 0x2a, 0x00], "P1.tif"),
+    (copy "sheet one".bytes, "P1.bin"),
+  ]
+
+  with_server(() => {
+    ada = admin()
+    audit = new_audit(ada)
+    add_batch(ada, audit, "P1", 10)
+    path = "{audit}/batches/P1/scan"
+    for (contents, name) in scans {
+      expect ada.call_with_bytes("PUT", path, contents).status() == 200
+      expect download_name(ada.get(path)) == name
+    }
   })
 }
 
@@ -140,6 +160,29 @@ test "a form is refused as one, even if it's empty or says that it's a piece" {
     expect as_form.with_header("content-range", "bytes 5-7/8").put(path, "abc").status() == 415
   })
 }
+
+test "an upload's refusals come in order, and leave the scan as it was" {
+  with_server(() => {
+    (cal, audit) = (hire("cal", "clerk"), new_audit(admin()))
+    add_batch(cal, audit, "P1", 10)
+    expect upload_scan(cal, audit, "P1", "sheet one").status() == 200
+
+    compressed = cal.with_header("content-encoding", "gzip")
+    compressed_piece = compressed.with_header("content-range", "bytes 5-7/8")
+    all_three = compressed_piece.with_header("content-type", "multipart/mixed")
+    expect refusal(upload_scan(all_three, audit, "P1", "")) == "415 wrapped_scan"
+    expect refusal(upload_scan(compressed_piece, audit, "P1", "")) == "400 empty_scan"
+    expect refusal(upload_scan(compressed_piece, audit, "P1", "abc")) == "400 partial_scan"
+    for id in ["P1", "P9"] {
+      expect refusal(upload_scan(compressed, audit, id, "abc")) == "415 wrapped_scan"
+    }
+
+    expect upload_scan(cal, audit, "P9", "abc").status() == 404
+    expect cal.get("{audit}/batches/P1/scan").body == "sheet one"
+  })
+}
+
+fn refusal(reply: Reply) -> Text { "{reply.status()} {reply.text_at("error")}" }
 
 type Sheet = List<u8> where it.size > 0
 

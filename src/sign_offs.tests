@@ -1,8 +1,9 @@
 import tasks
-import server/scenarios { power_loss, start, wait }
+import server/scenarios { power_loss, start, wait, write_file }
 import ./county {
-  add_batch, add_finding, admin, drawn_audit, drawn_batches, freeze, hash_of, hire, new_audit,
-  put_seed, put_size, seeded_audit, sign_off, with_server,
+  add_batch, add_finding, admin, download_name, drawn_audit, drawn_batches, drawn_example, freeze,
+  hash_of, hire, new_audit, put_seed, put_size, scan_file, seeded_audit, selections_in, sign_off,
+  with_server,
 }
 
 with scenarios
@@ -55,6 +56,30 @@ test "a record is in the manifest's order, whatever order its batches were drawn
     saved = ada.get("{audit}/sign-offs/1")
     expect saved.body == expected
     expect saved.header("content-type") == ada.get("{audit}/manifest").header("content-type")
+  })
+}
+
+test "a record says how each scan was at its finding, and not how it is at the sign-off" {
+  with_server(() => {
+    ada = admin()
+    audit = drawn_example(ada, 5)
+    for id in ["P1", "P3"] {
+      expect add_finding(ada, audit, id, "matches").status() == 201
+    }
+
+    expect add_finding(ada, audit, "P2", "scan_unusable", "Never scanned").status() == 201
+    write_file(scan_file("sheet three"), "sheet thre3")
+
+    signed = sign_off(ada, audit)
+    expect signed.status() == 201 and signed.int_at("round") == 1 and signed.int_at("size") == 5
+    expect signed.text_at("record_sha256")
+      == "ebef9a49ff60742c41933a15d764abc4812ff0739d38c347f370c120069e11dc"
+
+    saved = ada.get("{audit}/sign-offs/1")
+    expect download_name(saved) == "round-1.csv"
+    expect saved.body.ends_with("\nP3,200,{hash_of("sheet three")},1,1,matches,intact\n")
+    expect selections_in(ada.get("{audit}/selections"))
+      == "P1 [1, 2, 5] intact, P3 [3] damaged, P2 [4] missing"
   })
 }
 

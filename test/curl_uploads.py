@@ -54,6 +54,9 @@ with Server():
         assert (status, reply.get("error")) == (415, "wrapped_scan"), (options, status, reply)
         assert "curl -T" in reply["message"] and admin.call("GET", path) == SCAN
 
+    status, reply = upload(["-X", "PUT", "--data-binary", "abc", "-H", b"Content-Type: image/\xff"])
+    assert status == 400 and admin.call("GET", path) == SCAN, (status, reply)
+
     for options in FILES:
         status, reply = upload(options)
         assert (status, reply["bytes"]) == (200, 19) and admin.call("GET", path) == SCAN
