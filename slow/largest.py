@@ -4,37 +4,24 @@
 It can take over a minute. Run it in an empty folder, with PROGRAM and a free PORT set.
 """
 import sys
-import time
 from concurrent.futures import ProcessPoolExecutor
-from contextlib import contextmanager
 from pathlib import Path
 
 sys.path.insert(0, str(Path(__file__).resolve().parent.parent / "test"))
+from support.audits import add_scanned_batch, draw_sample, enter_seed, freeze, start_audit
 from support.boxes import check_box_report
+from support.full_size import BATCHES, CLERKS, batch_id, timed
 from support.observer import check_sample, check_sign_off
 from support.server import ADMIN, Client, Server, hire, log_in
 
-BATCHES, BALLOTS, DRAWS, CLERKS = 100_000, 10_000_000, 10_000, 8
+BALLOTS, DRAWS = 10_000_000, 10_000
 FINDING = {"result": "paper_not_found", "note": "\N{BALLOT BOX WITH BALLOT}" * 1000}
-
-
-@contextmanager
-def timed(what):
-    start = time.monotonic()
-    yield
-    print(f"{what}: {time.monotonic() - start:.2f} s", flush=True)
-
-
-def batch_id(i):
-    return f"{i:064}"
 
 
 def upload(token, audit, first):
     clerk = Client(token)
     for i in range(first, BATCHES, CLERKS):
-        batch = {"batch": batch_id(i), "ballots": BALLOTS, "box": i // 10}
-        clerk.call("POST", f"{audit}/batches", batch, 201)
-        clerk.call("PUT", f"{audit}/batches/{batch_id(i)}/scan", b"sheet %d" % i)
+        add_scanned_batch(clerk, audit, batch_id(i), BALLOTS, box=i // 10, scan=b"sheet %d" % i)
 
 
 def add_findings(token, audit, batches):
@@ -46,17 +33,17 @@ def add_findings(token, audit, batches):
 if __name__ == "__main__":
     with Server():
         admin = log_in(ADMIN)
-        audit = "/audits/" + admin.call("POST", "/audits", {"name": "x" * 200}, 201)["id"]
+        audit = start_audit(admin, "x" * 200)
         with timed("upload"), ProcessPoolExecutor(CLERKS) as pool:
             list(pool.map(upload, [admin.token] * CLERKS, [audit] * CLERKS, range(CLERKS)))
 
         admin = Client(admin.token)
         admin.call("POST", f"{audit}/batches", {"batch": "extra", "ballots": 1, "box": 1}, 409)
         with timed("freeze"):
-            assert admin.call("POST", f"{audit}/freeze")["ballots"] == BATCHES * BALLOTS
-        admin.call("PUT", f"{audit}/seed", {"seed": "6" * 100})
+            assert freeze(admin, audit)["ballots"] == BATCHES * BALLOTS
+        enter_seed(admin, audit, "6" * 100)
         with timed("draw"):
-            admin.call("PUT", f"{audit}/sample", {"size": DRAWS})
+            draw_sample(admin, audit, DRAWS)
 
     with timed("restart and the rest"), Server():
         admin = Client(admin.token)

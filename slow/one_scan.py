@@ -4,11 +4,15 @@
 It can take over a minute. Run it in an empty folder, with PROGRAM and a free PORT set.
 """
 import statistics
+import sys
 import time
 from concurrent.futures import ProcessPoolExecutor
+from pathlib import Path
 from urllib.parse import quote
 
-from largest import BATCHES, CLERKS, batch_id, timed
+sys.path.insert(0, str(Path(__file__).resolve().parent.parent / "test"))
+from support.audits import add_scanned_batch, freeze, start_audit
+from support.full_size import BATCHES, CLERKS, batch_id, timed
 from support.server import ADMIN, Client, Server, log_in
 
 FIRST_PAGE = 1000
@@ -17,8 +21,7 @@ FIRST_PAGE = 1000
 def upload(token, audit, numbers):
     clerk = Client(token)
     for i in numbers:
-        clerk.call("POST", f"{audit}/batches", {"batch": batch_id(i), "ballots": 1, "box": 1}, 201)
-        clerk.call("PUT", f"{audit}/batches/{batch_id(i)}/scan", b"sheet")
+        add_scanned_batch(clerk, audit, batch_id(i), ballots=1, box=1, scan=b"sheet")
 
 
 def typical_times(clerk, audit):
@@ -40,7 +43,7 @@ def typical_times(clerk, audit):
 if __name__ == "__main__":
     with Server():
         admin = log_in(ADMIN)
-        audit = "/audits/" + admin.call("POST", "/audits", {"name": "May"}, 201)["id"]
+        audit = start_audit(admin)
         upload(admin.token, audit, range(FIRST_PAGE))
         with_few = typical_times(admin, audit)
 
@@ -54,7 +57,7 @@ if __name__ == "__main__":
         # Visiting every batch that shares the scan would take 100 times as long.
         assert all(full < 5 * first for first, full in zip(with_few, with_all))
         with timed("freeze"):
-            assert admin.call("POST", f"{audit}/freeze")["batches_with_shared_scans"] == BATCHES
+            assert freeze(admin, audit)["batches_with_shared_scans"] == BATCHES
 
     with timed("restart and every page"), Server():
         admin = Client(admin.token)

@@ -11,6 +11,7 @@ from concurrent.futures import ThreadPoolExecutor
 from contextlib import contextmanager
 from uuid import uuid4
 
+from support.audits import add_scanned_batch, freeze_and_draw, start_audit
 from support.observer import sha256
 from support.server import ADMIN, Client, Server, hire, log_in
 
@@ -99,15 +100,9 @@ def check_is_damaged():
 with Server():
     admin = log_in(ADMIN)
     supervisor, clerk = hire(admin, "supervisor"), hire(admin, "clerk")
-    audit, other = (
-        "/audits/" + supervisor.call("POST", "/audits", {"name": name}, 201)["id"]
-        for name in ("Mayor", "Sheriff")
-    )
-    clerk.call("POST", f"{audit}/batches", {"batch": "P1", "ballots": 412, "box": 7}, 201)
-    clerk.call("PUT", f"{audit}/batches/P1/scan", SCAN)
-    supervisor.call("POST", f"{audit}/freeze")
-    supervisor.call("PUT", f"{audit}/seed", {"seed": "61542316425361425361"})
-    supervisor.call("PUT", f"{audit}/sample", {"size": 1})
+    audit, other = start_audit(supervisor, "Mayor"), start_audit(supervisor, "Sheriff")
+    add_scanned_batch(clerk, audit, "P1", ballots=412, box=7, scan=SCAN)
+    freeze_and_draw(supervisor, audit, size=1)
 
     with meanwhile(upload_for_another_audit, threads=8):
         for _ in range(4):

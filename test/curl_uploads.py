@@ -7,6 +7,7 @@ import subprocess
 import sys
 from pathlib import Path
 
+from support.audits import add_scanned_batch, start_audit
 from support.server import ADMIN, Server, log_in
 
 SCAN = b"%PDF-1.7\nsheet one\n"
@@ -43,10 +44,9 @@ if not shutil.which("curl"):
 
 with Server():
     admin = log_in(ADMIN)
-    audit = "/audits/" + admin.call("POST", "/audits", {"name": "May primary"}, 201)["id"]
-    admin.call("POST", f"{audit}/batches", {"batch": "P1", "ballots": 412, "box": 7}, 201)
+    audit = start_audit(admin)
+    add_scanned_batch(admin, audit, "P1", ballots=412, box=7, scan=SCAN)
     path = f"{audit}/batches/P1/scan"
-    admin.call("PUT", path, SCAN)
     Path("P1.pdf").write_bytes(SCAN)
 
     for options in FORMS:

@@ -3,6 +3,7 @@
 import random
 from concurrent.futures import ThreadPoolExecutor
 
+from support.audits import add_scanned_batch, freeze_and_draw, start_audit
 from support.server import ADMIN, Client, Server, hire, log_in
 
 SCAN_BYTES, BATCHES = 64 << 20, 6
@@ -14,9 +15,7 @@ def scan(i):
 
 
 def upload(i):
-    clerk = Client(admin.token)
-    clerk.call("POST", f"{audit}/batches", {"batch": f"P{i}", "ballots": 100, "box": 1}, 201)
-    clerk.call("PUT", f"{audit}/batches/P{i}/scan", scan(i))
+    add_scanned_batch(Client(admin.token), audit, f"P{i}", ballots=100, box=1, scan=scan(i))
 
 
 def observe(i):
@@ -34,7 +33,7 @@ def add_finding(i):
 with Server(), ThreadPoolExecutor(BATCHES) as pool:
     admin = log_in(ADMIN)
     observer = hire(admin, "observer")
-    audit = "/audits/" + admin.call("POST", "/audits", {"name": "May primary"}, 201)["id"]
+    audit = start_audit(admin)
     list(pool.map(upload, range(BATCHES)))
 
     # One byte more is refused before it's sent.
@@ -44,8 +43,6 @@ with Server(), ThreadPoolExecutor(BATCHES) as pool:
     assert too_large.getresponse().status == 413
 
     admin = Client(admin.token)
-    admin.call("POST", f"{audit}/freeze")
-    admin.call("PUT", f"{audit}/seed", {"seed": "1"})
-    admin.call("PUT", f"{audit}/sample", {"size": 100})
+    freeze_and_draw(admin, audit, size=100, seed="1")
     list(pool.map(observe, range(BATCHES)))
     list(pool.map(add_finding, range(BATCHES)))

@@ -4,6 +4,7 @@ import os
 import random
 from concurrent.futures import ThreadPoolExecutor
 
+from support.audits import add_scanned_batch, draw_sample, freeze_and_draw, start_audit
 from support.boxes import check_boxes_add_up
 from support.observer import check_sample, check_sign_off, sha256
 from support.server import ADMIN, Client, Server, hire, log_in
@@ -19,27 +20,23 @@ scans = {batch["batch"]: rng.randbytes(20_000) for batch in batches}
 def upload(token, audit, share):
     clerk = Client(token)
     for batch in share:
-        clerk.call("POST", f"{audit}/batches", batch, 201)
-        clerk.call("PUT", f"{audit}/batches/{batch['batch']}/scan", scans[batch["batch"]])
+        add_scanned_batch(clerk, audit, **batch, scan=scans[batch["batch"]])
 
 
-def seeded_audit(supervisor, clerk):
+def drawn_audit(supervisor, clerk, size):
     """Four clerks upload the batches at once, in a new order each time."""
-    audit = "/audits/" + supervisor.call("POST", "/audits", {"name": "May primary"}, 201)["id"]
+    audit = start_audit(supervisor)
     order = rng.sample(batches, len(batches))
     with ThreadPoolExecutor() as pool:
         list(pool.map(lambda i: upload(clerk.token, audit, order[i::4]), range(4)))
-    supervisor.call("POST", f"{audit}/freeze")
-    supervisor.call("PUT", f"{audit}/seed", {"seed": "61542316425361425361"})
+    freeze_and_draw(supervisor, audit, size)
     return audit
 
 
 with Server():
     admin = log_in(ADMIN)
     supervisor, clerk, observer = (hire(admin, role) for role in ("supervisor", "clerk", "observer"))
-    audit, twin = seeded_audit(supervisor, clerk), seeded_audit(supervisor, clerk)
-    supervisor.call("PUT", f"{audit}/sample", {"size": 8})
-    supervisor.call("PUT", f"{twin}/sample", {"size": 30})
+    audit, twin = drawn_audit(supervisor, clerk, size=8), drawn_audit(supervisor, clerk, size=30)
     first_round, manifest = check_sample(observer, audit)
 
 # The server has been killed. Before it starts again, one selected scan is lost and another altered.
@@ -50,7 +47,7 @@ with open(f"data/scans/{sha256(scans[altered])}", "wb") as file:
 
 with Server() as server:
     supervisor, clerk, observer = (Client(person.token) for person in (supervisor, clerk, observer))
-    supervisor.call("PUT", f"{audit}/sample", {"size": 30})
+    draw_sample(supervisor, audit, size=30)
     draws, _ = check_sample(observer, audit)
     assert draws[:8] == first_round
     assert (draws, manifest) == check_sample(observer, twin)

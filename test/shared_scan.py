@@ -4,6 +4,7 @@ import os
 import random
 import time
 
+from support.audits import add_scanned_batch, freeze_and_draw, start_audit
 from support.observer import sha256
 from support.server import ADMIN, Server, log_in
 
@@ -27,13 +28,10 @@ def seconds_for(path):
 
 with Server():
     admin = log_in(ADMIN)
-    audit = "/audits/" + admin.call("POST", "/audits", {"name": "May primary"}, 201)["id"]
+    audit = start_audit(admin)
     for i in range(BATCHES):
-        admin.call("POST", f"{audit}/batches", {"batch": f"P{i}", "ballots": 400, "box": i // 3}, 201)
-        admin.call("PUT", f"{audit}/batches/P{i}/scan", SCAN)
-    admin.call("POST", f"{audit}/freeze")
-    admin.call("PUT", f"{audit}/seed", {"seed": "61542316425361425361"})
-    admin.call("PUT", f"{audit}/sample", {"size": 10_000})
+        add_scanned_batch(admin, audit, f"P{i}", ballots=400, box=i // 3, scan=SCAN)
+    freeze_and_draw(admin, audit, size=10_000)
     check_all_are("intact")
 
     # Other scripts run beside this one, so it takes the best of several tries. Reading the file even
