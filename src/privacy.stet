@@ -4,11 +4,11 @@ import error
 import ./access { Role }
 import ./audits { AuditList, AuditView }
 import ./manifest { Entry }
-import ./reports { Selected }
 import ./results { Report }
 import ./samples { SampleView }
 import ./scan_files { Scan }
 import ./scans
+import ./selected_batches { Selected, sample_size, selected_in }
 import ./sign_offs
 import ./state { Batch, BoxNumber, Finding, Note, State }
 
@@ -41,7 +41,7 @@ fn read_for(state: State, get: Get, audit: Text) -> Outcome {
     :audit => :audit(audits.view(state, audit))
     :manifest => :manifest(audits.frozen_csv(state, audit))
     :sample => :sample(samples.view(state, audit))
-    :selections => :selections(reports.sample_size(state, audit), reports.selected_in(state, audit))
+    :selections => :selections(sample_size(state, audit), selected_in(state, audit))
     :scan(rank, batch) => :scan(scans.scan_to_send(state, rank, audit, batch))
     :report(box) => :report(results.report(state, Role.observer.rank(), audit, box))
     :record(round) => :record(sign_offs.saved_record(state, audit, round))
@@ -120,7 +120,7 @@ proof fn same_manifest(a: State, b: State, audit: Text) {
 
 proof fn same_selected(a: State, b: State, audit: Text) {
   require differ_only_in_secrets(a, b)
-  claim if reports.selected_in(a, audit) returns xs and reports.selected_in(b, audit) returns ys {
+  claim if selected_in(a, audit) returns xs and selected_in(b, audit) returns ys {
     identical(xs, ys)
   }
 }

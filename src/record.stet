@@ -2,8 +2,8 @@
 // stored, so that not even a later release changes it.
 import codec
 import sha256
-import ./reports { Selected, is_selected }
 import ./scan_files { ScanStatus, has_hash }
+import ./selected_batches { Selected, is_selected, selected_in }
 import ./state { Result, State }
 
 // A drawn batch, with the number, result and scan of the finding that counts.
@@ -47,7 +47,7 @@ pub fn lines_of(state: State, audit: Text) -> List<Line>? {
   }
 
   var lines = List<Line>()
-  for batch in reports.selected_in(state, audit) {
+  for batch in selected_in(state, audit) {
     prove state.draws.row((audit, batch.draws[0]))?.batch == batch.id
     (number, finding) = try state.latest_finding(audit, batch.id)
     lines.push(Line { batch, finding: number, result: finding.result, scan: finding.scan })

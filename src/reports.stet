@@ -5,94 +5,14 @@ import server/http { Request, SignedIn }
 import server/verbs { Verbs }
 import ./access { Clerk }
 import ./scan_files { Scan, ScanStatus }
-import ./state { Draws, State, database }
+import ./selected_batches { Selected, box_of, is_drawn_at, is_selected, sample_size, selected_in }
+import ./state { State, database }
 
 pub fn add_routes(edit router: http.Router<Text>) {
   router.with(http.Options { time_limit: 30m }, group => {
     group.read("GET /audits/:audit/selections", selections)
     group.read("GET /audits/:audit/retrieval-list", retrieval_list)
   })
-}
-
-// A batch, and the numbers of the draws that fell on it. It has no box, since observers get it.
-pub data Selected { id: Text, ballots: Int, scan: Scan?, draws: List<Int> }
-
-spec fn is_drawn_at(draws: Draws, audit: Text, id: Text, number: Int) -> Bool {
-  draws.row((audit, number)) is some(draw) and draw.batch == id
-}
-
-spec fn are_draws_of(draws: Draws, audit: Text, id: Text, numbers: [Int]) -> Bool {
-  numbers.size > 0
-    and numbers.all_distinct(number => number)
-    and every number: Int { numbers.has(number) == is_drawn_at(draws, audit, id, number) }
-}
-
-// It's a drawn batch, with its own size and scan, and just its own draws, each once.
-pub spec fn is_selected(state: State, audit: Text, it: Selected) -> Bool {
-  state.batches.row((audit, it.id)) is some(batch)
-    and it.ballots == batch.ballots
-    and it.scan == batch.scan
-    and are_draws_of(state.draws, audit, it.id, it.draws)
-}
-
-// Returns the sample's batches in the order of their first draws.
-pub fn selected_in(state: State, audit: Text) -> List<Selected> {
-  claim every it in result { is_selected(state, audit, it) }
-  claim result.all_distinct(it => it.id)
-  claim every number: Int {
-    if state.draws.row((audit, number)) is some(draw) {
-      any it in result { it.id == draw.batch }
-    }
-  }
-
-  // The order and the draws come from that table alone.
-  spec drawn = draws_by_batch(state.draws, audit)
-  claim result.size == drawn.size
-  claim every i, it in result { it.id == drawn[i].0 and it.draws == drawn[i].1 }
-
-  draws_by_batch(state.draws, audit).map(((id, draws)) => {
-    batch = state.batches.get((audit, id)) else panic("a drawn batch is in the frozen manifest")
-    Selected { id, ballots: batch.ballots, scan: batch.scan, draws }
-  })
-}
-
-pub fn draws_by_batch(draws: Draws, audit: Text) -> List<(Text, List<Int>)> {
-  claim every (id, numbers) in result { are_draws_of(draws, audit, id, numbers) }
-  claim result.all_distinct(it => it.0)
-  claim every number: Int {
-    if draws.row((audit, number)) is some(draw) {
-      any it in result { it.0 == draw.batch }
-    }
-  }
-
-  rows = draws.all().under(audit).to_list()
-  prove every row in rows { is_drawn_at(draws, audit, row.1.batch, row.0.1) }
-  prove every number: Int {
-    if draws.row((audit, number)) is some(draw) { rows.has(((audit, number), draw)) }
-  }
-
-  prove rows.all_distinct(row => row.0.1)
-  groups = rows.group_by(row => row.1.batch)
-  prove every id, own in groups { identical(own, rows.filter(row => row.1.batch == id)) }
-  prove every _, own in groups { own.all_distinct(row => row.0.1) }
-  prove every id, own in groups {
-    every row in own { is_drawn_at(draws, audit, id, row.0.1) }
-  }
-
-  prove every id, own in groups {
-    every number: Int {
-      if is_drawn_at(draws, audit, id, number) {
-        any row in own { row.0.1 == number }
-      }
-    }
-  }
-
-  groups.map((id, own) => (id, own.map(row => row.0.1)))
-}
-
-pub fn sample_size(state: State, audit: Str) -> Int {
-  _ = state.seeding(audit)
-  state.draws.count_under(audit)
 }
 
 data Selection { batch: Text, ballots: Int, draws: List<Int>, scan: ScanStatus, scan_sha256: Text? }
@@ -229,10 +149,6 @@ fn to_fetch(state: State, audit: Text, wanted: Wanted) -> List<Fetch> {
   }
 
   by_box(listed.map(it => Boxed { box: box_of(state, audit, it.id), batch: it }))
-}
-
-pub fn box_of(state: State, audit: Str, id: Str) -> Int {
-  state.batches.get((audit, id))?.box else panic("a drawn batch is in the frozen manifest")
 }
 
 data Boxed { box: Int, batch: Selected }

@@ -6,8 +6,8 @@ import json { Json }
 import server/http { Request, SignedIn }
 import server/verbs { Verbs }
 import ./access { Role }
-import ./reports { Selected }
 import ./scan_files { ScanStatus }
+import ./selected_batches { Selected, box_of, sample_size, selected_in }
 import ./sign_offs { SignOffView }
 import ./state { Finding, Result, State, database }
 
@@ -102,12 +102,12 @@ fn report_on(state: State, audit: Text, selected: Selected) -> BatchReport {
 
 // They're the same batches as in the selections, which are every drawn batch once.
 pub fn batches_in(state: State, audit: Text) -> List<BatchReport> {
-  spec selected = reports.selected_in(state, audit)
+  spec selected = selected_in(state, audit)
   claim result.size == selected.size
   claim every i, it in selected { is_report_on(state, audit, result[i], it) }
   claim result.all_distinct(it => it.batch)
 
-  reports.selected_in(state, audit).map(it => report_on(state, audit, it))
+  selected_in(state, audit).map(it => report_on(state, audit, it))
 }
 
 spec fn is_in_box(state: State, audit: Text, batch: Text, box: Int) -> Bool {
@@ -132,8 +132,8 @@ fn batches_in_box(state: State, audit: Text, box: Int) -> List<BatchReport> {
     }
   }
 
-  selected = reports.selected_in(state, audit)
-  own = selected.filter(it => reports.box_of(state, audit, it.id) == box)
+  selected = selected_in(state, audit)
+  own = selected.filter(it => box_of(state, audit, it.id) == box)
   shown = own.map(it => report_on(state, audit, it))
 
   prove own.all_distinct(it => it.id)
@@ -306,7 +306,7 @@ pub fn report(state: State, rank: Int, audit: Text, box: Text?) -> Report {
 }
 
 fn report_with(state: State, audit: Text, take batches: List<BatchReport>) -> Report {
-  size = reports.sample_size(state, audit)
+  size = sample_size(state, audit)
   rounds = state.sign_offs.all().under(audit).to_list()
   Report {
     size,
