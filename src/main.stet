@@ -14,8 +14,8 @@ import ./accounts
 import ./audits
 import ./batches
 import ./findings
+import ./lists
 import ./privacy
-import ./reports
 import ./results
 import ./samples
 import ./scan_files
@@ -29,7 +29,7 @@ fn add_routes(edit router: http.Router<Text>) {
   batches.add_routes(edit router)
   scans.add_routes(edit router)
   samples.add_routes(edit router)
-  reports.add_routes(edit router)
+  lists.add_routes(edit router)
   findings.add_routes(edit router)
   results.add_routes(edit router)
   sign_offs.add_routes(edit router)

@@ -15,6 +15,7 @@ pub fn add_routes(edit router: http.Router<Text>) {
   })
 }
 
+// A selected batch as either list sends it, with the verdict on its scan.
 data Selection { batch: Text, ballots: Int, draws: List<Int>, scan: ScanStatus, scan_sha256: Text? }
 Selection is Json { writes_null = true }
 
@@ -26,7 +27,7 @@ spec fn was_read_as(scan: Scan?, status: ScanStatus) -> Bool {
 }
 
 // It shows that batch, with what a read of that batch's own scan found.
-spec fn is_report_on(shown: Selection, selected: Selected) -> Bool {
+spec fn is_selection_of(shown: Selection, selected: Selected) -> Bool {
   shown.batch == selected.id
     and shown.ballots == selected.ballots
     and shown.draws == selected.draws
@@ -35,8 +36,8 @@ spec fn is_report_on(shown: Selection, selected: Selected) -> Bool {
 }
 
 // Whatever became of its scan, no batch is left out or swapped for another.
-spec fn are_reports_on(shown: [Selection], selected: [Selected]) -> Bool {
-  shown.size == selected.size and every i, it in selected { is_report_on(shown[i], it) }
+spec fn are_selections_of(shown: [Selection], selected: [Selected]) -> Bool {
+  shown.size == selected.size and every i, it in selected { is_selection_of(shown[i], it) }
 }
 
 // Neither list reads a scan again, however many batches or boxes share it.
@@ -65,7 +66,7 @@ fn check_scans(request: Request, selected: [Selected]) -> Verdicts {
   verdicts
 }
 
-fn report_on(selected: [Selected], verdicts: Verdicts) -> List<Selection> {
+fn selections_of(selected: [Selected], verdicts: Verdicts) -> List<Selection> {
   selected.map(it => Selection {
     batch: it.id,
     ballots: it.ballots,
@@ -81,13 +82,13 @@ fn selections(_: SignedIn<Text>, request: Request, audit: Str) -> SelectionList 
   claim before scan_files.read(_, scan) { not was_checked(scan) }
   claim if succeeds {
     any selected_in(_, of_audit) returned selected {
-      of_audit == audit and are_reports_on(result.selections, selected)
+      of_audit == audit and are_selections_of(result.selections, selected)
     }
   }
 
   (size, selected) =
     database.read(request, state => (sample_size(state, audit), selected_in(state, audit)))
-  SelectionList { size, selections: report_on(selected, check_scans(request, selected)) }
+  SelectionList { size, selections: selections_of(selected, check_scans(request, selected)) }
 }
 
 data Wanted is http.Query {
@@ -97,10 +98,8 @@ data Wanted is http.Query {
   unchecked: Bool = false,
 }
 
-data BoxList is Json { box: Int, batches: List<Selection> }
-data RetrievalList is Json { size: Int, boxes: List<BoxList> }
-
-data Fetch { box: Int, batches: List<Selected> }
+// A box and its wanted batches, as the stored data has them.
+data BoxToFetch { box: Int, batches: List<Selected> }
 
 spec fn is_first_drawn_after(state: State, audit: Text, id: Text, after_draw: Int) -> Bool {
   every number: Int {
@@ -113,19 +112,19 @@ spec fn is_wanted(state: State, audit: Text, id: Text, wanted: Wanted) -> Bool {
     and (not wanted.unchecked or state.is_unchecked(audit, id))
 }
 
-fn to_fetch(state: State, audit: Text, wanted: Wanted) -> List<Fetch> {
+fn boxes_to_fetch(state: State, audit: Text, wanted: Wanted) -> List<BoxToFetch> {
   // Each batch is under its own box, and no box is listed twice or for nothing.
-  claim every fetch in result {
-    every it in fetch.batches {
+  claim every group in result {
+    every it in group.batches {
       is_selected(state, audit, it)
-        and state.batches.row((audit, it.id))?.box == fetch.box
+        and state.batches.row((audit, it.id))?.box == group.box
         and is_wanted(state, audit, it.id, wanted)
     }
   }
 
-  claim result.all_distinct(fetch => fetch.box)
-  claim every fetch in result {
-    fetch.batches.size > 0 and fetch.batches.all_distinct(it => it.id)
+  claim result.all_distinct(group => group.box)
+  claim every group in result {
+    group.batches.size > 0 and group.batches.all_distinct(it => it.id)
   }
 
   // All that's left out is what an earlier draw had already selected, and on request what has a
@@ -133,8 +132,8 @@ fn to_fetch(state: State, audit: Text, wanted: Wanted) -> List<Fetch> {
   claim every number: Int {
     if state.draws.row((audit, number)) is some(draw)
         and is_wanted(state, audit, draw.batch, wanted) {
-      any fetch in result {
-        any it in fetch.batches { it.id == draw.batch }
+      any group in result {
+        any it in group.batches { it.id == draw.batch }
       }
     }
   }
@@ -148,64 +147,70 @@ fn to_fetch(state: State, audit: Text, wanted: Wanted) -> List<Fetch> {
     is_selected(state, audit, it) and is_wanted(state, audit, it.id, wanted)
   }
 
-  by_box(listed.map(it => Boxed { box: box_of(state, audit, it.id), batch: it }))
+  group_by_box(listed.map(it => BatchWithBox { box: box_of(state, audit, it.id), batch: it }))
 }
 
-data Boxed { box: Int, batch: Selected }
+data BatchWithBox { box: Int, batch: Selected }
 
-fn by_box(boxed: [Boxed]) -> List<Fetch> {
-  claim every fetch in result {
-    every it in fetch.batches {
-      any one in boxed { one.box == fetch.box and one.batch == it }
+fn group_by_box(batches: [BatchWithBox]) -> List<BoxToFetch> {
+  claim every group in result {
+    every it in group.batches {
+      any one in batches { one.box == group.box and one.batch == it }
     }
   }
 
-  claim every one in boxed {
-    any fetch in result {
-      any it in fetch.batches { it == one.batch }
+  claim every one in batches {
+    any group in result {
+      any it in group.batches { it == one.batch }
     }
   }
 
-  claim result.all_distinct(fetch => fetch.box)
-  claim every fetch in result { fetch.batches.size > 0 }
-  claim if boxed.all_distinct(one => one.batch.id) {
-    every fetch in result { fetch.batches.all_distinct(it => it.id) }
+  claim result.all_distinct(group => group.box)
+  claim every group in result { group.batches.size > 0 }
+  claim if batches.all_distinct(one => one.batch.id) {
+    every group in result { group.batches.all_distinct(it => it.id) }
   }
 
-  sorted = boxed.sorted_by(one => (one.box, one.batch.id[..]))
-  proof permutation_distinct(sorted, boxed, one => one.batch.id)
+  sorted = batches.sorted_by(one => (one.box, one.batch.id[..]))
+  proof permutation_distinct(sorted, batches, one => one.batch.id)
   groups = sorted.group_by(one => one.box)
   prove every box, own in groups { identical(own, sorted.filter(one => one.box == box)) }
   prove if sorted.all_distinct(one => one.batch.id) {
     every _, own in groups { own.all_distinct(one => one.batch.id) }
   }
 
-  groups.map((box, own) => Fetch { box, batches: own.map(one => one.batch) })
+  groups.map((box, own) => BoxToFetch { box, batches: own.map(one => one.batch) })
 }
 
-spec fn are_lists_of(shown: [BoxList], fetches: [Fetch]) -> Bool {
-  shown.size == fetches.size and every i, fetch in fetches {
-    shown[i].box == fetch.box and are_reports_on(shown[i].batches, fetch.batches)
+// A box as it's sent, with the verdict on each batch's scan.
+data BoxView is Json { box: Int, batches: List<Selection> }
+
+spec fn are_views_of(shown: [BoxView], boxes: [BoxToFetch]) -> Bool {
+  shown.size == boxes.size and every i, group in boxes {
+    shown[i].box == group.box and are_selections_of(shown[i].batches, group.batches)
   }
 }
 
-fn inspect_boxes(request: Request, fetches: [Fetch]) -> List<BoxList> {
-  claim if succeeds { are_lists_of(result, fetches) }
+fn check_scans_in_boxes(request: Request, boxes: [BoxToFetch]) -> List<BoxView> {
+  claim if succeeds { are_views_of(result, boxes) }
 
-  verdicts = check_scans(request, fetches.flat_map(it => it.batches))
-  fetches.map(it => BoxList { box: it.box, batches: report_on(it.batches, verdicts) })
+  verdicts = check_scans(request, boxes.flat_map(it => it.batches))
+  boxes.map(it => BoxView { box: it.box, batches: selections_of(it.batches, verdicts) })
 }
+
+data RetrievalList is Json { size: Int, boxes: List<BoxView> }
 
 fn retrieval_list(_: Clerk, request: Request, audit: Str, wanted: Wanted) -> RetrievalList {
   claim before scan_files.read(_, scan) { not was_checked(scan) }
   claim if succeeds {
-    any to_fetch(_, of_audit, as_wanted) returned fetches {
-      of_audit == audit and as_wanted == wanted and are_lists_of(result.boxes, fetches)
+    any boxes_to_fetch(_, of_audit, as_wanted) returned boxes {
+      of_audit == audit and as_wanted == wanted and are_views_of(result.boxes, boxes)
     }
   }
 
-  (size, fetches) =
-    database.read(request, state => { (sample_size(state, audit), to_fetch(state, audit, wanted)) })
+  (size, boxes) = database.read(request, state => {
+    (sample_size(state, audit), boxes_to_fetch(state, audit, wanted))
+  })
 
-  RetrievalList { size, boxes: inspect_boxes(request, fetches) }
+  RetrievalList { size, boxes: check_scans_in_boxes(request, boxes) }
 }
