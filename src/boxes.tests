@@ -1,7 +1,7 @@
 // One audit, whose paper is checked a box at a time. Each step goes on from the last.
 import json
 import server/scenarios { Reply, TestClient, kill, start }
-import ./results { Report }
+import ./report { Report }
 import ./county {
   add_finding, correct_batch, example_seed, frozen_example, hire, put_seed, put_size, sign_off,
   totals_in, with_server,

@@ -4,7 +4,7 @@ import json { Json }
 import sha256
 import server/scenarios { Reply, TestClient, anonymous, as_user }
 import ./main
-import ./results { Standing }
+import ./report { Standing }
 
 pub fn with_server(scene: fn()) {
   scenarios.run(

@@ -16,7 +16,7 @@ import ./batches
 import ./findings
 import ./lists
 import ./privacy
-import ./results
+import ./report
 import ./samples
 import ./scan_files
 import ./scans
@@ -31,7 +31,7 @@ fn add_routes(edit router: http.Router<Text>) {
   samples.add_routes(edit router)
   lists.add_routes(edit router)
   findings.add_routes(edit router)
-  results.add_routes(edit router)
+  report.add_routes(edit router)
   sign_offs.add_routes(edit router)
   router.health("/healthz", () => true)
 }

@@ -4,7 +4,7 @@ import error
 import ./access { Role }
 import ./audits { AuditList, AuditView }
 import ./manifest { Entry }
-import ./results { Report }
+import ./report { Report }
 import ./samples { SampleView }
 import ./scan_files { Scan }
 import ./scans
@@ -43,7 +43,7 @@ fn read_for(state: State, get: Get, audit: Text) -> Outcome {
     :sample => :sample(samples.view(state, audit))
     :selections => :selections(sample_size(state, audit), selected_in(state, audit))
     :scan(rank, batch) => :scan(scans.scan_to_send(state, rank, audit, batch))
-    :report(box) => :report(results.report(state, Role.observer.rank(), audit, box))
+    :report(box) => :report(report.report_for(state, Role.observer.rank(), audit, box))
     :record(round) => :record(sign_offs.saved_record(state, audit, round))
   }
 }
@@ -130,21 +130,21 @@ proof fn same_findings(
   b: State,
   audit: Text,
   batch: Text,
-  xs: [results.PublicFinding],
-  ys: [results.PublicFinding],
+  xs: [report.PublicFinding],
+  ys: [report.PublicFinding],
 ) {
   require differ_only_in_secrets(a, b)
-  require results.are_findings_of(a, audit, batch, xs), results.are_findings_of(b, audit, batch, ys)
+  require report.are_findings_of(a, audit, batch, xs), report.are_findings_of(b, audit, batch, ys)
   claim identical(xs, ys)
 }
 
 proof fn same_report(a: State, b: State, audit: Text) {
   require differ_only_in_secrets(a, b)
-  claim if results.batches_in(a, audit) returns xs and results.batches_in(b, audit) returns ys {
+  claim if report.batches_in(a, audit) returns xs and report.batches_in(b, audit) returns ys {
     identical(xs, ys)
   }
 
-  if results.batches_in(a, audit) returns xs and results.batches_in(b, audit) returns ys {
+  if report.batches_in(a, audit) returns xs and report.batches_in(b, audit) returns ys {
     prove every i in 0..xs.size { identical(xs[i], ys[i]) } by {
       same_findings(a, b, audit, xs[i].batch, xs[i].findings, ys[i].findings)
     }

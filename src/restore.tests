@@ -1,7 +1,7 @@
 // Restores a backup, and then follows README.md's steps under "After a restore".
 import json
 import server/scenarios { TestClient, kill, main_host, remove_file, start, write_file }
-import ./results { Report }
+import ./report { Report }
 import ./scan_files { ScanStatus }
 import ./state { Result }
 import ./county {

@@ -1,7 +1,7 @@
 // One audit, taken through three rounds of findings and sign-offs. Each step goes on from the last.
 import json
 import server/scenarios { Reply, TestClient, kill, remove_file, start, write_file }
-import ./results { Report }
+import ./report { Report }
 import ./county {
   add_finding, admin, boxes_in, correct_batch, example_seed, frozen_example, hash_of, hire,
   put_seed, put_size, scan_file, sign_off, totals_in, try_login, upload_scan, with_server,

@@ -290,7 +290,7 @@ fn scope_for(rank: Int, box: Text?) -> Scope {
   if digits.to_int() is some(number) { :box(number) } else { :no_such_box }
 }
 
-pub fn report(state: State, rank: Int, audit: Text, box: Text?) -> Report {
+pub fn report_for(state: State, rank: Int, audit: Text, box: Text?) -> Report {
   claim if box is not none and rank < Role.clerk.rank() { fails }
   claim if succeeds { are_totals_of(result.totals, result.batches) }
   claim if succeeds and box is none { result.batches == batches_in(state, audit) }
@@ -324,10 +324,10 @@ Wanted is http.Query { null_is_none = false }
 fn show(caller: SignedIn<Text>, request: Request, audit: Str, wanted: Wanted) -> Report {
   claim scan_files.read never called
   claim if succeeds {
-    any report(_, rank, of_audit, box) returned made {
+    any report_for(_, rank, of_audit, box) returned made {
       rank == caller.role and of_audit == audit and box == wanted.box and result == made
     }
   }
 
-  database.read(request, state => report(state, caller.role, audit, wanted.box))
+  database.read(request, state => report_for(state, caller.role, audit, wanted.box))
 }
