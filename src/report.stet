@@ -1,6 +1,8 @@
 // The report of what the checks have found. Observers get it, so it has no box and no note, and
 // only staff may narrow it to one box. It reads no scan: what it says of one is what each finding
 // recorded.
+part report_proofs
+
 import error
 import json { Json }
 import server/http { Request, SignedIn }
@@ -13,90 +15,69 @@ import ./state { Finding, Result, State, database }
 
 pub fn add_routes(edit router: http.Router<Text>) { router.read("GET /audits/:audit/report", show) }
 
-pub data PublicFinding is Json {
-  finding: Int,
-  result: Result,
-  by: Text,
-  at: Moment,
-  scan: ScanStatus,
-}
+// An empty `box` isn't taken for none, or the whole audit's results could pass for one box's.
+data Wanted { box: Text? }
+Wanted is http.Query { null_is_none = false }
 
-spec fn is_view_of(shown: PublicFinding, saved: Finding?) -> Bool {
-  saved is some(it)
-    and shown.result == it.result
-    and shown.by == it.by
-    and shown.at == it.at
-    and shown.scan == it.scan
-}
-
-// They're all of that batch's findings and no others, oldest first.
-pub spec fn are_findings_of(
-  state: State,
-  audit: Text,
-  batch: Text,
-  shown: [PublicFinding],
-) -> Bool {
-  every it in shown {
-    is_view_of(it, state.findings.row((audit, batch, it.finding)))
+fn show(caller: SignedIn<Text>, request: Request, audit: Str, wanted: Wanted) -> Report {
+  claim scan_files.read never called
+  claim if succeeds {
+    any report_for(_, rank, of_audit, box) returned made {
+      rank == caller.role and of_audit == audit and box == wanted.box and result == made
+    }
   }
-    and every number: Int {
-      if state.findings.row((audit, batch, number)) is not none {
-        any it in shown { it.finding == number }
-      }
-    }
-    and every j, later in shown {
-      every i in 0..j { shown[i].finding < later.finding }
-    }
+
+  database.read(request, state => report_for(state, caller.role, audit, wanted.box))
 }
 
-pub fn public_findings(state: State, audit: Text, batch: Text) -> List<PublicFinding> {
-  claim are_findings_of(state, audit, batch, result)
-
-  state.findings.all().under((audit, batch)).to_list().map((((_, _, number), it)) => {
-    PublicFinding { finding: number, result: it.result, by: it.by, at: it.at, scan: it.scan }
-  })
+pub data Report is Json {
+  size: Int,
+  batches: List<BatchReport>,
+  totals: Totals,
+  sign_offs: List<SignOffView>,
+  signed_off: Bool,
 }
 
-// Where a drawn batch stands, which is the result of its latest finding if it has one.
-pub type Standing = matches | differs | paper_not_found | scan_unusable | unchecked
-pub Standing is Json
+pub fn report_for(state: State, rank: Int, audit: Text, box: Text?) -> Report {
+  claim if box is not none and rank < Role.clerk.rank() { fails }
+  claim if succeeds { are_totals_of(result.totals, result.batches) }
+  claim if succeeds and box is none { result.batches == batches_in(state, audit) }
+  claim if succeeds and box is some(digits) and digits.to_int() is some(number) {
+    result.batches == batches_in_box(state, audit, number)
+  }
 
-table standing_of(latest: Result?) -> Standing {
-  some(:matches)         => :matches
-  some(:differs)         => :differs
-  some(:paper_not_found) => :paper_not_found
-  some(:scan_unusable)   => :scan_unusable
-  none                   => :unchecked
+  match scope_for(rank, box) {
+    :whole_audit => report_with(state, audit, batches_in(state, audit))
+    :box(number) => report_with(state, audit, batches_in_box(state, audit, number))
+    :no_such_box => report_with(state, audit, [])
+  }
 }
 
-claim every found: Result { standing_of(found).name == found.name }
+// Which drawn batches a report has.
+type Scope = whole_audit | box(Int) | no_such_box
 
-pub data BatchReport is Json {
-  batch: Text,
-  ballots: Int,
-  draws: List<Int>,
-  result: Standing,
-  findings: List<PublicFinding>,
+fn scope_for(rank: Int, box: Text?) -> Scope {
+  digits = box else return :whole_audit
+
+  // The reply names no box, but whoever asks for each in turn learns where every drawn batch is.
+  if not access.may_see_boxes(rank) { fail error.forbidden("only staff can ask about a box") }
+  if digits.is_empty() or not digits.bytes.all(it => it.is_digit()) {
+    fail error.bad_request("box must be a whole number from 0 up")
+  }
+
+  // A number that's too large to be stored is just one that no batch has.
+  if digits.to_int() is some(number) { :box(number) } else { :no_such_box }
 }
 
-spec fn is_report_on(state: State, audit: Text, shown: BatchReport, selected: Selected) -> Bool {
-  shown.batch == selected.id
-    and shown.ballots == selected.ballots
-    and shown.draws == selected.draws
-    and are_findings_of(state, audit, selected.id, shown.findings)
-    and shown.result == standing_of(shown.findings.last()?.result)
-}
-
-fn report_on(state: State, audit: Text, selected: Selected) -> BatchReport {
-  claim is_report_on(state, audit, result, selected)
-
-  findings = public_findings(state, audit, selected.id)
-  BatchReport {
-    batch: selected.id,
-    ballots: selected.ballots,
-    draws: selected.draws,
-    result: standing_of(findings.last()?.result),
-    findings,
+fn report_with(state: State, audit: Text, take batches: List<BatchReport>) -> Report {
+  size = sample_size(state, audit)
+  rounds = state.sign_offs.all().under(audit).to_list()
+  Report {
+    size,
+    totals: totals_of(batches),
+    batches,
+    sign_offs: rounds.map((((_, round), it)) => sign_offs.view(round, it)),
+    signed_off: state.current_sign_off(audit) is not none,
   }
 }
 
@@ -150,54 +131,91 @@ fn batches_in_box(state: State, audit: Text, box: Int) -> List<BatchReport> {
   shown
 }
 
-spec fn are_reports_on(
-  state: State,
-  audit: Text,
-  shown: [BatchReport],
-  selected: [Selected],
-) -> Bool {
-  shown.size == selected.size
-    and every i, it in selected { is_report_on(state, audit, shown[i], it) }
+pub data BatchReport is Json {
+  batch: Text,
+  ballots: Int,
+  draws: List<Int>,
+  result: Standing,
+  findings: List<PublicFinding>,
 }
 
-// Picking a box's batches and then reporting on them gives the same as the other way around.
-proof fn may_filter_first(
-  state: State,
-  audit: Text,
-  box: Int,
-  selected: [Selected],
-  whole: [BatchReport],
-  shown: [BatchReport],
-) {
-  require are_reports_on(state, audit, whole, selected)
-  require are_reports_on(
-    state,
-    audit,
-    shown,
-    selected.filter(it => is_in_box(state, audit, it.id, box)),
-  )
-  claim shown == those_in_box(state, audit, whole, box)
+spec fn is_report_on(state: State, audit: Text, shown: BatchReport, selected: Selected) -> Bool {
+  shown.batch == selected.id
+    and shown.ballots == selected.ballots
+    and shown.draws == selected.draws
+    and are_findings_of(state, audit, selected.id, shown.findings)
+    and shown.result == standing_of(shown.findings.last()?.result)
+}
 
-  if selected.last() is some(last) {
-    rest = selected.size - 1
-    if is_in_box(state, audit, last.id, box) {
-      findings_agree(state, audit, last.id, whole[rest].findings, shown[shown.size - 1].findings)
-      may_filter_first(state, audit, box, selected[..rest], whole[..rest], shown[..shown.size - 1])
-    } else {
-      may_filter_first(state, audit, box, selected[..rest], whole[..rest], shown)
-    }
+fn report_on(state: State, audit: Text, selected: Selected) -> BatchReport {
+  claim is_report_on(state, audit, result, selected)
+
+  findings = public_findings(state, audit, selected.id)
+  BatchReport {
+    batch: selected.id,
+    ballots: selected.ballots,
+    draws: selected.draws,
+    result: standing_of(findings.last()?.result),
+    findings,
   }
 }
 
-proof fn findings_agree(
+// Where a drawn batch stands, which is the result of its latest finding if it has one.
+pub type Standing = matches | differs | paper_not_found | scan_unusable | unchecked
+pub Standing is Json
+
+table standing_of(latest: Result?) -> Standing {
+  some(:matches)         => :matches
+  some(:differs)         => :differs
+  some(:paper_not_found) => :paper_not_found
+  some(:scan_unusable)   => :scan_unusable
+  none                   => :unchecked
+}
+
+claim every found: Result { standing_of(found).name == found.name }
+
+pub data PublicFinding is Json {
+  finding: Int,
+  result: Result,
+  by: Text,
+  at: Moment,
+  scan: ScanStatus,
+}
+
+spec fn is_view_of(shown: PublicFinding, saved: Finding?) -> Bool {
+  saved is some(it)
+    and shown.result == it.result
+    and shown.by == it.by
+    and shown.at == it.at
+    and shown.scan == it.scan
+}
+
+// They're all of that batch's findings and no others, oldest first.
+pub spec fn are_findings_of(
   state: State,
   audit: Text,
   batch: Text,
-  xs: [PublicFinding],
-  ys: [PublicFinding],
-) {
-  require are_findings_of(state, audit, batch, xs), are_findings_of(state, audit, batch, ys)
-  claim identical(xs, ys)
+  shown: [PublicFinding],
+) -> Bool {
+  every it in shown {
+    is_view_of(it, state.findings.row((audit, batch, it.finding)))
+  }
+    and every number: Int {
+      if state.findings.row((audit, batch, number)) is not none {
+        any it in shown { it.finding == number }
+      }
+    }
+    and every j, later in shown {
+      every i in 0..j { shown[i].finding < later.finding }
+    }
+}
+
+pub fn public_findings(state: State, audit: Text, batch: Text) -> List<PublicFinding> {
+  claim are_findings_of(state, audit, batch, result)
+
+  state.findings.all().under((audit, batch)).to_list().map((((_, _, number), it)) => {
+    PublicFinding { finding: number, result: it.result, by: it.by, at: it.at, scan: it.scan }
+  })
 }
 
 pub data Total is Json { batches: Int, draws: Int, ballots: Int }
@@ -245,89 +263,4 @@ fn totals_of(batches: [BatchReport]) -> Totals {
     scan_unusable: total_of(batches, :scan_unusable),
     unchecked: total_of(batches, :unchecked),
   }
-}
-
-pub data Report is Json {
-  size: Int,
-  batches: List<BatchReport>,
-  totals: Totals,
-  sign_offs: List<SignOffView>,
-  signed_off: Bool,
-}
-
-// Each number in a report's totals is the sum of some amount over its batches, so this covers them
-// all. `boxes` has the box of each drawn batch once, and may have others.
-pub proof fn boxes_add_up(state: State, audit: Text, boxes: [Int], amount: fn(BatchReport) -> Int) {
-  spec whole = batches_in(state, audit)
-
-  require boxes.all_distinct(box => box)
-  require every it in whole { boxes.any(box => is_in_box(state, audit, it.batch, box)) }
-
-  claim boxes.sum(box => those_in_box(state, audit, whole, box).sum(amount)) == whole.sum(amount)
-
-  sum_by_rows_or_columns(
-    whole,
-    boxes,
-    (it, box) => if is_in_box(state, audit, it.batch, box) { amount(it) } else { 0 },
-    amount,
-    box => those_in_box(state, audit, whole, box).sum(amount),
-  )
-}
-
-// Which drawn batches a report has.
-type Scope = whole_audit | box(Int) | no_such_box
-
-fn scope_for(rank: Int, box: Text?) -> Scope {
-  digits = box else return :whole_audit
-
-  // The reply names no box, but whoever asks for each in turn learns where every drawn batch is.
-  if not access.may_see_boxes(rank) { fail error.forbidden("only staff can ask about a box") }
-  if digits.is_empty() or not digits.bytes.all(it => it.is_digit()) {
-    fail error.bad_request("box must be a whole number from 0 up")
-  }
-
-  // A number that's too large to be stored is just one that no batch has.
-  if digits.to_int() is some(number) { :box(number) } else { :no_such_box }
-}
-
-pub fn report_for(state: State, rank: Int, audit: Text, box: Text?) -> Report {
-  claim if box is not none and rank < Role.clerk.rank() { fails }
-  claim if succeeds { are_totals_of(result.totals, result.batches) }
-  claim if succeeds and box is none { result.batches == batches_in(state, audit) }
-  claim if succeeds and box is some(digits) and digits.to_int() is some(number) {
-    result.batches == batches_in_box(state, audit, number)
-  }
-
-  match scope_for(rank, box) {
-    :whole_audit => report_with(state, audit, batches_in(state, audit))
-    :box(number) => report_with(state, audit, batches_in_box(state, audit, number))
-    :no_such_box => report_with(state, audit, [])
-  }
-}
-
-fn report_with(state: State, audit: Text, take batches: List<BatchReport>) -> Report {
-  size = sample_size(state, audit)
-  rounds = state.sign_offs.all().under(audit).to_list()
-  Report {
-    size,
-    totals: totals_of(batches),
-    batches,
-    sign_offs: rounds.map((((_, round), it)) => sign_offs.view(round, it)),
-    signed_off: state.current_sign_off(audit) is not none,
-  }
-}
-
-// An empty `box` isn't taken for none, or the whole audit's results could pass for one box's.
-data Wanted { box: Text? }
-Wanted is http.Query { null_is_none = false }
-
-fn show(caller: SignedIn<Text>, request: Request, audit: Str, wanted: Wanted) -> Report {
-  claim scan_files.read never called
-  claim if succeeds {
-    any report_for(_, rank, of_audit, box) returned made {
-      rank == caller.role and of_audit == audit and box == wanted.box and result == made
-    }
-  }
-
-  database.read(request, state => report_for(state, caller.role, audit, wanted.box))
 }
