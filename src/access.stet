@@ -3,7 +3,7 @@ import json { Json }
 import server/http
 import server/members { Member }
 import server/verbs
-import ./state { State }
+import ./state { State, is_in_sample }
 
 // Each role includes the ones before it. A member's saved role is the position in this list, so
 // changing the order would change what existing accounts may do. An admin's may be higher, as
@@ -40,10 +40,7 @@ pub fn may_see_boxes(rank: Int) -> Bool { rank >= Role.clerk.rank() }
 
 // An observer sees only the scans that this audit's sample has selected.
 pub fn may_see_scan(state: State, rank: Int, audit: Text, batch: Text) -> Bool {
-  claim result
-    == (rank >= Role.clerk.rank() or any number: Int {
-      state.draws.row((audit, number)) is some(draw) and draw.batch == batch
-    })
+  claim result == (rank >= Role.clerk.rank() or is_in_sample(state.draws, audit, batch))
 
   rank >= Role.clerk.rank() or state.is_drawn(audit, batch)
 }

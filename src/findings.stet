@@ -5,7 +5,7 @@ import server/http { Created, Reply, Request, Response }
 import server/verbs { Verbs }
 import ./access { Clerk }
 import ./audits { caller_name }
-import ./scan_files { Scan, ScanStatus }
+import ./scan_files { Scan, ScanStatus, was_read_as }
 import ./state { Finding, Note, Result, State, database }
 
 pub fn add_routes(edit router: http.Router<Text>) {
@@ -38,12 +38,9 @@ fn view(number: Int, finding: Finding) -> FindingView {
 
 data NewFinding is Json { result: Result, note: Note? = none }
 
-spec fn was_read_as(audit: Str, batch: Str, status: ScanStatus) -> Bool {
+spec fn is_verdict_on_own_scan(audit: Str, batch: Str, status: ScanStatus) -> Bool {
   any drawn_scan(_, of_audit, of_batch) returned own {
-    of_audit == audit and of_batch == batch and any scan_files.read(_, expected) returned reading {
-      expected == own
-        and (status, reading) is (:intact, :intact(_)) | (:missing, :missing) | (:damaged, :damaged)
-    }
+    of_audit == audit and of_batch == batch and was_read_as(own, status)
   }
 }
 
@@ -54,7 +51,7 @@ fn create(clerk: Clerk, request: Request, audit: Str, batch: Str, new: NewFindin
       and to_batch == batch
       and added.result == new.result
       and added.note == new.note
-      and was_read_as(audit, batch, added.scan)
+      and is_verdict_on_own_scan(audit, batch, added.scan)
   }
 
   if new.result is not :matches {

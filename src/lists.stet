@@ -4,9 +4,9 @@ import json { Json }
 import server/http { Request, SignedIn }
 import server/verbs { Verbs }
 import ./access { Clerk }
-import ./scan_files { Scan, ScanStatus }
-import ./selected_batches { Selected, box_of, is_drawn_at, is_selected, sample_size, selected_in }
-import ./state { State, database }
+import ./scan_files { Scan, ScanStatus, was_read_as }
+import ./selected_batches { Selected, box_of, is_selected, sample_size, selected_in }
+import ./state { State, database, is_drawn_at }
 
 pub fn add_routes(edit router: http.Router<Text>) {
   router.with(http.Options { time_limit: 30m }, group => {
@@ -18,13 +18,6 @@ pub fn add_routes(edit router: http.Router<Text>) {
 // A selected batch as either list sends it, with the verdict on its scan.
 data Selection { batch: Text, ballots: Int, draws: List<Int>, scan: ScanStatus, scan_sha256: Text? }
 Selection is Json { writes_null = true }
-
-spec fn was_read_as(scan: Scan?, status: ScanStatus) -> Bool {
-  any scan_files.read(_, expected) returned reading {
-    expected == scan
-      and (status, reading) is (:intact, :intact(_)) | (:missing, :missing) | (:damaged, :damaged)
-  }
-}
 
 // It shows that batch, with what a read of that batch's own scan found.
 spec fn is_selection_of(shown: Selection, selected: Selected) -> Bool {

@@ -101,12 +101,7 @@ spec fn differ_only_in_secrets(a: State, b: State) -> Bool {
         (x, y) => x is none and y is none
       }
     }
-    and every key: (Text, Text, Int) {
-      match (a.findings.row(key), b.findings.row(key)) {
-        (some(x), some(y)) => x == Finding { ..y, note: x.note }
-        (x, y) => x is none and y is none
-      }
-    }
+    and report.findings_differ_only_in_notes(a, b)
 }
 
 proof fn same_manifest(a: State, b: State, audit: Text) {
@@ -125,19 +120,6 @@ proof fn same_selected(a: State, b: State, audit: Text) {
   }
 }
 
-proof fn same_findings(
-  a: State,
-  b: State,
-  audit: Text,
-  batch: Text,
-  xs: [report.PublicFinding],
-  ys: [report.PublicFinding],
-) {
-  require differ_only_in_secrets(a, b)
-  require report.are_findings_of(a, audit, batch, xs), report.are_findings_of(b, audit, batch, ys)
-  claim identical(xs, ys)
-}
-
 proof fn same_report(a: State, b: State, audit: Text) {
   require differ_only_in_secrets(a, b)
   claim if report.batches_in(a, audit) returns xs and report.batches_in(b, audit) returns ys {
@@ -146,7 +128,7 @@ proof fn same_report(a: State, b: State, audit: Text) {
 
   if report.batches_in(a, audit) returns xs and report.batches_in(b, audit) returns ys {
     prove every i in 0..xs.size { identical(xs[i], ys[i]) } by {
-      same_findings(a, b, audit, xs[i].batch, xs[i].findings, ys[i].findings)
+      report.same_findings(a, b, audit, xs[i].batch, xs[i].findings, ys[i].findings)
     }
   }
 }

@@ -51,7 +51,14 @@ proof fn may_filter_first(
   if selected.last() is some(last) {
     rest = selected.size - 1
     if is_in_box(state, audit, last.id, box) {
-      findings_agree(state, audit, last.id, whole[rest].findings, shown[shown.size - 1].findings)
+      same_findings(
+        state,
+        state,
+        audit,
+        last.id,
+        whole[rest].findings,
+        shown[shown.size - 1].findings,
+      )
       may_filter_first(state, audit, box, selected[..rest], whole[..rest], shown[..shown.size - 1])
     } else {
       may_filter_first(state, audit, box, selected[..rest], whole[..rest], shown)
@@ -59,13 +66,25 @@ proof fn may_filter_first(
   }
 }
 
-proof fn findings_agree(
-  state: State,
+pub spec fn findings_differ_only_in_notes(a: State, b: State) -> Bool {
+  every key: (Text, Text, Int) {
+    match (a.findings.row(key), b.findings.row(key)) {
+      (some(x), some(y)) => x == Finding { ..y, note: x.note }
+      (x, y) => x is none and y is none
+    }
+  }
+}
+
+// There's just one right way to show a batch's findings, whatever their notes are.
+pub proof fn same_findings(
+  a: State,
+  b: State,
   audit: Text,
   batch: Text,
   xs: [PublicFinding],
   ys: [PublicFinding],
 ) {
-  require are_findings_of(state, audit, batch, xs), are_findings_of(state, audit, batch, ys)
+  require findings_differ_only_in_notes(a, b)
+  require are_findings_of(a, audit, batch, xs), are_findings_of(b, audit, batch, ys)
   claim identical(xs, ys)
 }

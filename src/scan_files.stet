@@ -154,3 +154,11 @@ pub fn read(request: Request, expected: Scan?) -> Reading {
   prove found == Scan.of(contents)
   if found == scan { :intact(contents) } else { :damaged }
 }
+
+// In a caller's claim, this says that it read that scan, and got that verdict.
+pub spec fn was_read_as(scan: Scan?, status: ScanStatus) -> Bool {
+  any read(_, expected) returned reading {
+    expected == scan
+      and (status, reading) is (:intact, :intact(_)) | (:missing, :missing) | (:damaged, :damaged)
+  }
+}

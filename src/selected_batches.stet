@@ -1,14 +1,10 @@
 // The batches that an audit's sample has selected. The lists, the report and a round's record are
 // all made from these.
 import ./scan_files { Scan }
-import ./state { Draws, State }
+import ./state { Draws, State, is_drawn_at }
 
 // A batch, and the numbers of the draws that fell on it. It has no box, since observers get it.
 pub data Selected { id: Text, ballots: Int, scan: Scan?, draws: List<Int> }
-
-pub spec fn is_drawn_at(draws: Draws, audit: Text, id: Text, number: Int) -> Bool {
-  draws.row((audit, number)) is some(draw) and draw.batch == id
-}
 
 spec fn are_draws_of(draws: Draws, audit: Text, id: Text, numbers: [Int]) -> Bool {
   numbers.size > 0

@@ -176,10 +176,16 @@ pub fn State.has_repeatable_draws(self, audit: Str, count: Int) -> Bool {
   every i, draw in repeated { @draws.get((audit, i + 1)) == draw }
 }
 
+pub spec fn is_drawn_at(draws: Draws, audit: Text, id: Text, number: Int) -> Bool {
+  draws.row((audit, number)) is some(draw) and draw.batch == id
+}
+
+pub spec fn is_in_sample(draws: Draws, audit: Text, id: Text) -> Bool {
+  any number: Int { is_drawn_at(draws, audit, id, number) }
+}
+
 pub fn State.is_drawn(self, audit: Text, batch: Text) -> Bool {
-  claim result == any number: Int {
-    @draws.row((audit, number)) is some(draw) and draw.batch == batch
-  }
+  claim result == is_in_sample(@draws, audit, batch)
 
   @draws.count_by(it => it.batch, (audit, batch)) > 0
 }
