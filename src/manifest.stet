@@ -1,7 +1,6 @@
 // The manifest, which lists every batch that can be drawn. It's all that an observer needs to
 // repeat a draw, apart from the seed.
-import codec
-import sha256
+import ./hashing { has_hash, sha256_hex }
 
 // With these limits, an audit has at most 10^12 ballots, which any JSON reader holds exactly.
 pub const max_batches = 100_000
@@ -96,7 +95,7 @@ pub fn Manifest.csv(self) -> Text {
 }
 
 pub fn Manifest.sha256(self) -> Text {
-  claim result == codec.hex_of(sha256.sha256_of(@csv()))
+  claim has_hash(@csv(), result)
 
-  codec.hex(sha256.sha256(@csv()))
+  sha256_hex(@csv())
 }

@@ -1,8 +1,6 @@
 // A round's record, which says how each drawn batch stood at a sign-off. It's written once and then
 // stored, so that not even a later release changes it.
-import codec
-import sha256
-import ./scan_files { ScanStatus, has_hash }
+import ./scan_files { ScanStatus }
 import ./selected_batches { Selected, is_selected, selected_in }
 import ./state { Result, State }
 
@@ -78,10 +76,4 @@ pub fn csv_of(lines: [Line]) -> Text {
   }
 
   csv
-}
-
-pub fn hash(csv: Str) -> Text {
-  claim has_hash(csv, result)
-
-  codec.hex(sha256.sha256(csv))
 }

@@ -3,17 +3,16 @@
 // correction, and a lost one can be put back from any copy.
 //
 // This doesn't use server/attachments, which sends a stored file without showing us its bytes.
-import codec
 import error
 import file_changes { PendingFile }
 import io
 import json { Json }
 import settings
-import sha256
 import system
 import unix
 import server/http { Request }
 import server/slots
+import ./hashing { has_hash, sha256_hex }
 
 pub const max_scan_bytes = 64 << 20
 
@@ -24,15 +23,10 @@ const reserved_bytes = 200 << 20
 // What a batch's row remembers of its scan.
 pub data Scan { sha256: Text, size: Size }
 
-// What an observer checks of a file, against the hash in the manifest.
-pub spec fn has_hash(contents: [u8], hash: Str) -> Bool {
-  codec.hex_of(sha256.sha256_of(contents)) == hash
-}
-
 pub fn Scan.of(contents: [u8]) -> Scan {
   claim has_hash(contents, result.sha256) and result.size == contents.size
 
-  Scan { sha256: codec.hex(sha256.sha256(contents)), size: contents.size }
+  Scan { sha256: sha256_hex(contents), size: contents.size }
 }
 
 pub type Reading = intact(List<u8>) | missing | damaged

@@ -5,7 +5,8 @@ import server/http { Request, Response, SignedIn }
 import server/saved_state
 import server/verbs { Verbs }
 import ./access { Clerk }
-import ./scan_files { Scan, has_hash, max_scan_bytes }
+import ./hashing { has_hash }
+import ./scan_files { Scan, max_scan_bytes }
 import ./state { Batch, State, database }
 
 pub fn add_routes(edit router: http.Router<Text>) {

@@ -5,6 +5,7 @@ import server/http { Created, Reply, Request, Response, SignedIn }
 import server/verbs { Verbs }
 import ./access { Supervisor }
 import ./audits { caller_name }
+import ./hashing { sha256_hex }
 import ./record
 import ./scan_files
 import ./state { SignOff, State, database }
@@ -45,7 +46,7 @@ fn add(edit state: State, audit: Text, by: Text, at: Moment) -> SignOffView {
 
   csv = record.csv_of(lines)
   findings = state.findings.count_under(audit)
-  sign_off = SignOff { size, findings, record_sha256: record.hash(csv), by, at }
+  sign_off = SignOff { size, findings, record_sha256: sha256_hex(csv), by, at }
   round = state.sign_offs.count_under(audit) + 1
   state.sign_offs.insert((audit, round), sign_off)
   state.records.insert((audit, round), csv)

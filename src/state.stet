@@ -5,6 +5,7 @@ import server/saved_state { Tx }
 import server/store
 import ./access { Role }
 import ./draw { Draw, SampleSize, Seed, max_draws }
+import ./hashing { sha256_hex }
 import ./manifest { Ballots, Entry, Manifest, max_batches }
 import ./record
 import ./scan_files { Scan, ScanStatus }
@@ -369,7 +370,7 @@ pub State is saved_state.Stored {
         and before.is_as_signed(audit, sign_off)
         and after.is_as_signed(audit, sign_off)
         and records.get((audit, round)) == csv
-        and sign_off.record_sha256 == record.hash(csv)
+        and sign_off.record_sha256 == sha256_hex(csv)
     })
 
     kept_are_complete =

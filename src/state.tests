@@ -290,7 +290,7 @@ const heading = "batch,ballots,scan_sha256,times_drawn,finding,result,scan\n"
 const first_record = "{heading}P1,10,,1,1,matches,intact\n"
 
 fn sign_off_of(csv: Str) -> SignOff {
-  SignOff { size: 1, findings: 1, record_sha256: record.hash(csv), by: "ann", at: Moment.epoch() }
+  SignOff { size: 1, findings: 1, record_sha256: sha256_hex(csv), by: "ann", at: Moment.epoch() }
 }
 
 fn sign(edit state: State, round: Int = 1, csv: Str = first_record) {
