@@ -43,7 +43,7 @@ pub data AuditView {
 AuditView is Json { writes_null = true }
 
 pub fn view(state: State, id: Str) -> AuditView {
-  audit = state.audit(id)
+  audit = state.required_audit(id)
   manifest = state.manifest(id)
   AuditView {
     id,
@@ -77,7 +77,7 @@ fn show(_: SignedIn<Text>, request: Request, audit: Str) -> AuditView {
 // The manifest is hashed inside the change, so no edit can slip in between that and the freeze.
 fn freeze_manifest(supervisor: Supervisor, request: Request, audit: Str) -> Response {
   database.write(request, supervisor.caller, (state, tx) => {
-    open = state.audit(audit)
+    open = state.required_audit(audit)
     state.check_not_frozen(audit)
     manifest = state.manifest(audit)
     ballots = BallotCount.of(manifest.ballots())
@@ -97,6 +97,6 @@ fn download_manifest(_: SignedIn<Text>, request: Request, audit: Str) -> Respons
 }
 
 pub fn frozen_csv(state: State, audit: Str) -> Text {
-  _ = state.freeze(audit)
+  state.check_is_frozen(audit)
   state.manifest(audit).csv()
 }

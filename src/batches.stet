@@ -35,7 +35,7 @@ BatchPage is Json { writes_null = true }
 
 fn list(_: Clerk, request: Request, audit: Str, wanted: Wanted) -> BatchPage {
   database.read(request, state => {
-    _ = state.audit(audit)
+    state.check_has_audit(audit)
     rows = state.batches.all().under(audit)
     page = rows.page(wanted.from, wanted.limit, ((_, id), batch) => view(state, audit, id, batch))
     BatchPage { batches: page.items, next: page.next }
@@ -47,7 +47,7 @@ data NewBatch is Json { batch: BatchId, ballots: Ballots, box: BoxNumber }
 // Adding is apart from correcting, so that two clerks who use one id can't silently lose a batch.
 fn create(clerk: Clerk, request: Request, audit: Str, new: NewBatch) -> Response {
   database.write(request, clerk.caller, (state, _) => {
-    _ = state.audit(audit)
+    state.check_has_audit(audit)
     state.check_not_frozen(audit)
     batch = Batch { ballots: new.ballots, box: new.box }
     if state.batches.has((audit, new.batch))
@@ -65,7 +65,7 @@ data Correction is Json { ballots: Ballots, box: BoxNumber }
 // A wrong box is usually found when it's opened, so a supervisor can correct that after the freeze.
 fn correct(clerk: Clerk, request: Request, audit: Str, batch: Str, new: Correction) -> Response {
   database.write(request, clerk.caller, (state, tx) => {
-    saved = state.batch(audit, batch)
+    saved = state.required_batch(audit, batch)
     if new.ballots != saved.ballots or not access.may_correct_frozen_box(tx.role) {
       state.check_not_frozen(audit)
     }
@@ -78,7 +78,7 @@ fn correct(clerk: Clerk, request: Request, audit: Str, batch: Str, new: Correcti
 
 fn remove(clerk: Clerk, request: Request, audit: Str, batch: Str) -> Response {
   database.write(request, clerk.caller, (state, _) => {
-    _ = state.batch(audit, batch)
+    state.check_has_batch(audit, batch)
     state.check_not_frozen(audit)
     state.batches.remove((audit, batch))
     http.empty(204)

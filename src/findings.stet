@@ -73,17 +73,20 @@ fn drawn_scan(state: State, audit: Text, batch: Text) -> Scan? {
   claim succeeds == (row is not none and state.is_drawn(audit, batch))
   claim if succeeds { result == row?.scan }
 
-  scan = state.batch(audit, batch).scan
+  check_is_drawn(state, audit, batch)
+  state.required_batch(audit, batch).scan
+}
+
+fn check_is_drawn(state: State, audit: Text, batch: Text) {
+  state.check_has_batch(audit, batch)
   if not state.is_drawn(audit, batch) {
     fail error.conflict("this batch hasn't been drawn", code: "not_drawn")
   }
-
-  scan
 }
 
 // Returns the finding's number.
 fn add(edit state: State, rank: Int, audit: Text, batch: Text, finding: Finding) -> Int {
-  _ = drawn_scan(state, audit, batch)
+  check_is_drawn(state, audit, batch)
   latest = state.latest_finding(audit, batch)
   if latest is not none and not access.may_add_later_finding(rank) {
     fail error.conflict("only a supervisor can add another finding", code: "already_checked")
@@ -102,7 +105,7 @@ data FindingList is Json { findings: List<FindingView> }
 
 fn list(_: Clerk, request: Request, audit: Str, batch: Str) -> FindingList {
   database.read(request, state => {
-    _ = state.batch(audit, batch)
+    state.check_has_batch(audit, batch)
     rows = state.findings.all().under((audit, batch))
     FindingList { findings: rows.map(row => view(row.key().2, row.value())) }
   })

@@ -5,7 +5,7 @@ import server/http { Request, SignedIn }
 import server/verbs { Verbs }
 import ./access { Clerk }
 import ./scan_files { Scan, ScanStatus, was_read_as }
-import ./selected_batches { Selected, box_of, is_selected, sample_size, selected_in }
+import ./selected_batches { Selected, box_of, is_selected, selected_in }
 import ./state { State, database, is_drawn_at }
 
 pub fn add_routes(edit router: http.Router<Text>) {
@@ -69,6 +69,12 @@ fn selections_of(selected: [Selected], verdicts: Verdicts) -> List<Selection> {
   })
 }
 
+// Returns the sample's size and its batches.
+pub fn required_sample(state: State, audit: Text) -> (Int, List<Selected>) {
+  state.check_is_seeded(audit)
+  (state.sample_size(audit), selected_in(state, audit))
+}
+
 data SelectionList is Json { size: Int, selections: List<Selection> }
 
 fn selections(_: SignedIn<Text>, request: Request, audit: Str) -> SelectionList {
@@ -79,8 +85,7 @@ fn selections(_: SignedIn<Text>, request: Request, audit: Str) -> SelectionList 
     }
   }
 
-  (size, selected) =
-    database.read(request, state => (sample_size(state, audit), selected_in(state, audit)))
+  (size, selected) = database.read(request, state => required_sample(state, audit))
   SelectionList { size, selections: selections_of(selected, check_scans(request, selected)) }
 }
 
@@ -202,7 +207,8 @@ fn retrieval_list(_: Clerk, request: Request, audit: Str, wanted: Wanted) -> Ret
   }
 
   (size, boxes) = database.read(request, state => {
-    (sample_size(state, audit), boxes_to_fetch(state, audit, wanted))
+    state.check_is_seeded(audit)
+    (state.sample_size(audit), boxes_to_fetch(state, audit, wanted))
   })
 
   RetrievalList { size, boxes: check_scans_in_boxes(request, boxes) }

@@ -3,12 +3,13 @@
 import error
 import ./access { Role }
 import ./audits { AuditList, AuditView }
+import ./lists
 import ./manifest { Entry }
 import ./report { Report }
 import ./samples { SampleView }
 import ./scan_files { Scan }
 import ./scans
-import ./selected_batches { Selected, sample_size, selected_in }
+import ./selected_batches { Selected, selected_in }
 import ./sign_offs
 import ./state { Batch, BoxNumber, Finding, Note, State }
 
@@ -29,7 +30,7 @@ type Outcome =
   | audit(AuditView)
   | manifest(Text)
   | sample(SampleView)
-  | selections(Int, List<Selected>)
+  | selections((Int, List<Selected>))
   | scan(Scan?)
   | report(Report)
   | record(Text)
@@ -41,7 +42,7 @@ fn read_for(state: State, get: Get, audit: Text) -> Outcome {
     :audit => :audit(audits.view(state, audit))
     :manifest => :manifest(audits.frozen_csv(state, audit))
     :sample => :sample(samples.view(state, audit))
-    :selections => :selections(sample_size(state, audit), selected_in(state, audit))
+    :selections => :selections(lists.required_sample(state, audit))
     :scan(rank, batch) => :scan(scans.scan_to_send(state, rank, audit, batch))
     :report(box) => :report(report.report_for(state, Role.observer.rank(), audit, box))
     :record(round) => :record(sign_offs.saved_record(state, audit, round))

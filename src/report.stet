@@ -9,7 +9,7 @@ import server/http { Request, SignedIn }
 import server/verbs { Verbs }
 import ./access { Role }
 import ./scan_files { ScanStatus }
-import ./selected_batches { Selected, box_of, sample_size, selected_in }
+import ./selected_batches { Selected, box_of, selected_in }
 import ./sign_offs { SignOffView }
 import ./state { Finding, Result, State, database }
 
@@ -46,7 +46,9 @@ pub fn report_for(state: State, rank: Int, audit: Text, box: Text?) -> Report {
     result.batches == batches_in_box(state, audit, number)
   }
 
-  match scope_for(rank, box) {
+  scope = scope_for(rank, box)
+  state.check_is_seeded(audit)
+  match scope {
     :whole_audit => report_with(state, audit, batches_in(state, audit))
     :box(number) => report_with(state, audit, batches_in_box(state, audit, number))
     :no_such_box => report_with(state, audit, [])
@@ -70,10 +72,9 @@ fn scope_for(rank: Int, box: Text?) -> Scope {
 }
 
 fn report_with(state: State, audit: Text, take batches: List<BatchReport>) -> Report {
-  size = sample_size(state, audit)
   rounds = state.sign_offs.all().under(audit).to_list()
   Report {
-    size,
+    size: state.sample_size(audit),
     totals: totals_of(batches),
     batches,
     sign_offs: rounds.map((((_, round), it)) => sign_offs.view(round, it)),

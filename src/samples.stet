@@ -56,8 +56,8 @@ pub fn view(state: State, audit: Str) -> SampleView {
     }
   }
 
-  freeze = state.freeze(audit)
-  seeding = state.seeding(audit)
+  freeze = state.required_freeze(audit)
+  seeding = state.required_seeding(audit)
   SampleView {
     manifest_sha256: freeze.manifest_sha256,
     ballots: freeze.ballots,
@@ -75,8 +75,8 @@ data NewSeed is Json { seed: Seed }
 
 fn enter_seed(supervisor: Supervisor, request: Request, audit: Str, new: NewSeed) -> Response {
   database.write(request, supervisor.caller, (state, tx) => {
-    _ = state.freeze(audit)
-    frozen = state.audit(audit)
+    state.check_is_frozen(audit)
+    frozen = state.required_audit(audit)
     if frozen.seeding is some(seeding) {
       if seeding.seed != new.seed {
         fail error.conflict("another seed has already been entered", code: "seed_is_final")
@@ -120,9 +120,9 @@ fn enlarge(edit state: State, audit: Text, size: SampleSize) {
     }
   }
 
-  seed = state.seeding(audit).seed
-  _ = state.freeze(audit)
-  drawn = state.draws.count_under(audit)
+  seed = state.required_seeding(audit).seed
+  state.check_is_frozen(audit)
+  drawn = state.sample_size(audit)
   if size < drawn {
     fail error.conflict("the sample has {drawn} draws, and can't shrink", code: "sample_is_larger")
   }

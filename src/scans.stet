@@ -38,9 +38,10 @@ fn upload(clerk: Clerk, request: Request, audit: Str, batch: Str, body: http.Bod
   prove scan == Scan.of(body.bytes)
 
   // This is checked again in the change. Here it keeps a refused upload off the disk.
-  _ = with_scan(database.state(), audit, batch, scan)
+  check_accepts_scan(database.state(), audit, batch, scan)
   scan_files.save(scan, body.bytes)
   database.write(request, clerk.caller, (state, _) => {
+    check_accepts_scan(state, audit, batch, scan)
     state.batches.put((audit, batch), with_scan(state, audit, batch, scan))
     same_scan_as = state.same_scan_as(audit, batch)
     http.json_of(200, Receipt { scan_sha256: scan.sha256, bytes: scan.size, same_scan_as })
@@ -72,10 +73,12 @@ fn check_is_whole_file(request: Request, size: Size) {
 }
 
 // The same scan may be uploaded again even after the freeze, which mends a lost or damaged file.
+fn check_accepts_scan(state: State, audit: Str, id: Str, scan: Scan) {
+  if state.required_batch(audit, id).scan != scan { state.check_not_frozen(audit) }
+}
+
 fn with_scan(state: State, audit: Str, id: Str, scan: Scan) -> Batch {
-  batch = state.batch(audit, id)
-  if batch.scan != scan { state.check_not_frozen(audit) }
-  Batch { ..batch, scan }
+  Batch { ..state.required_batch(audit, id), scan }
 }
 
 // Returns none if the batch has no scan.
@@ -88,7 +91,7 @@ pub fn scan_to_send(state: State, rank: Int, audit: Text, batch: Text) -> Scan? 
     fail error.new(403, "this batch hasn't been selected", code: "not_selected")
   }
 
-  state.batch(audit, batch).scan
+  state.required_batch(audit, batch).scan
 }
 
 fn download(caller: SignedIn<Text>, request: Request, audit: Str, batch: Str) -> Response {

@@ -75,11 +75,6 @@ pub fn draws_by_batch(draws: Draws, audit: Text) -> List<(Text, List<Int>)> {
   groups.map((id, own) => (id, own.map(row => row.0.1)))
 }
 
-pub fn sample_size(state: State, audit: Str) -> Int {
-  _ = state.seeding(audit)
-  state.draws.count_under(audit)
-}
-
 pub fn box_of(state: State, audit: Str, id: Str) -> Int {
   state.batches.get((audit, id))?.box else panic("a drawn batch is in the frozen manifest")
 }

@@ -26,7 +26,7 @@ fn create(supervisor: Supervisor, request: Request, audit: Str) -> Response {
   claim scan_files.read never called
 
   database.write(request, supervisor.caller, (state, tx) => {
-    _ = state.audit(audit)
+    state.check_has_audit(audit)
     if state.current_sign_off(audit) is some((round, last)) {
       return http.json_of(200, view(round, last))
     }
@@ -36,7 +36,7 @@ fn create(supervisor: Supervisor, request: Request, audit: Str) -> Response {
 }
 
 fn add(edit state: State, audit: Text, by: Text, at: Moment) -> SignOffView {
-  size = state.draws.count_under(audit)
+  size = state.sample_size(audit)
   if size == 0 {
     fail error.conflict("nothing has been drawn yet", code: "no_sample")
   }

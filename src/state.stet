@@ -88,9 +88,55 @@ pub State is store.Tables
 
 pub const database = saved_state.Database<State>.new()
 
-pub fn State.audit(self, id: Str) -> Audit { error.found(@audits.get(id)) }
+// Only the methods that are named `check_…` or `required_…` refuse a request.
 
-pub fn State.batch(self, audit: Str, id: Str) -> Batch { error.found(@batches.get((audit, id))) }
+pub fn State.required_audit(self, id: Str) -> Audit { error.found(@audits.get(id)) }
+
+pub fn State.check_has_audit(self, id: Str) {
+  if not @audits.has(id) { fail error.not_found() }
+}
+
+pub fn State.required_batch(self, audit: Str, id: Str) -> Batch {
+  error.found(@batches.get((audit, id)))
+}
+
+pub fn State.check_has_batch(self, audit: Str, id: Str) {
+  if not @batches.has((audit, id)) { fail error.not_found() }
+}
+
+pub fn State.is_frozen(self, audit: Str) -> Bool {
+  @audits.get(audit) is some(found) and found.freeze is not none
+}
+
+pub fn State.check_not_frozen(self, audit: Str) {
+  if @is_frozen(audit) {
+    fail error.conflict("the manifest is frozen", code: "frozen")
+  }
+}
+
+pub fn State.required_freeze(self, audit: Str) -> Freeze {
+  @required_audit(audit).freeze else fail not_frozen()
+}
+
+pub fn State.check_is_frozen(self, audit: Str) {
+  if @required_audit(audit).freeze is none { fail not_frozen() }
+}
+
+fn not_frozen() -> error.Error {
+  error.conflict("the manifest isn't frozen yet", code: "not_frozen")
+}
+
+pub fn State.required_seeding(self, audit: Str) -> Seeding {
+  @required_audit(audit).seeding else fail no_seed()
+}
+
+pub fn State.check_is_seeded(self, audit: Str) {
+  if @required_audit(audit).seeding is none { fail no_seed() }
+}
+
+fn no_seed() -> error.Error {
+  error.conflict("no seed has been entered yet", code: "no_seed")
+}
 
 spec fn State.shares_scan(self, audit: Text, id: Text, other: Text) -> Bool {
   other != id
@@ -110,24 +156,6 @@ pub fn State.same_scan_as(self, audit: Text, id: Text) -> Text? {
   // They come in the order of their ids, so however many there are, the first two will do.
   sharing = @batches.all_with_key(it => it.scan_sha256, (audit, scan.sha256)).limit(2).keys()
   sharing.first_where(key => key.1 != id)?.1
-}
-
-pub fn State.is_frozen(self, audit: Str) -> Bool {
-  @audits.get(audit) is some(found) and found.freeze is not none
-}
-
-pub fn State.check_not_frozen(self, audit: Str) {
-  if @is_frozen(audit) {
-    fail error.conflict("the manifest is frozen", code: "frozen")
-  }
-}
-
-pub fn State.freeze(self, audit: Str) -> Freeze {
-  @audit(audit).freeze else fail error.conflict("the manifest isn't frozen yet", code: "not_frozen")
-}
-
-pub fn State.seeding(self, audit: Str) -> Seeding {
-  @audit(audit).seeding else fail error.conflict("no seed has been entered yet", code: "no_seed")
 }
 
 pub fn State.manifest(self, audit: Str) -> Manifest {
@@ -163,6 +191,8 @@ fn manifest_in(batches: Batches, audit: Str) -> Manifest {
 
   Manifest.of(entries)
 }
+
+pub fn State.sample_size(self, audit: Str) -> Int { @draws.count_under(audit) }
 
 // Whether the audit is frozen and seeded, and its first `count` saved draws are the ones that its
 // own manifest and seed give.
@@ -212,7 +242,7 @@ pub fn State.latest_finding(self, audit: Text, batch: Text) -> (Int, Finding)? {
 // Whether the audit has had no new draw or finding since. Neither is ever removed, so their counts
 // tell that, whatever the clock does.
 fn State.is_as_signed(self, audit: Text, sign_off: SignOff) -> Bool {
-  sign_off.size == @draws.count_under(audit) and sign_off.findings == @findings.count_under(audit)
+  sign_off.size == @sample_size(audit) and sign_off.findings == @findings.count_under(audit)
 }
 
 // The last sign-off and its round, unless there has been a new draw or finding since.

@@ -127,7 +127,7 @@ test "the seed is entered once, after the freeze" {
 
 test "an audit is never renamed or deleted" {
   before = each(open_state(), seeded_state())
-  renamed = Audit { ..before.audit("a"), name: "June" }
+  renamed = Audit { ..before.required_audit("a"), name: "June" }
   expect not is_allowed(before, :admin, state => state.audits.put("a", renamed))
   expect not is_allowed(before, :admin, state => state.audits.remove("a"))
 }
