@@ -132,22 +132,37 @@ pub fn read(request: Request, expected: Scan?) -> Reading {
 
   scan = expected else return :missing
   contents = io.read("{folder()}/{scan.sha256}", max_bytes: scan.size) catch e {
-    if e.reason is :missing { return :missing }
-
-    // These say nothing about the file, so the caller has to ask again.
-    if e.reason.is_transient() or e.reason is :canceled { fail e }
-
-    Log.line("can't read a scan: {e}")
-    if shows_damage(e.reason) { return :damaged }
-
-    // Even a good file fails with `:changed` if it keeps being uploaded again or touched meanwhile.
-    fail error.new(503, "a scan's file is in use", code: "busy")
+    return verdict_on_failed_read(e)
   }
 
   found = request.compute(() => Scan.of(contents))
   prove found == Scan.of(contents)
   if found == scan { :intact(contents) } else { :damaged }
 }
+
+// A failed read shows that the file is missing, that it's damaged, or nothing about it.
+fn verdict_on_failed_read(failure: io.Error) -> Reading {
+  match failure.reason {
+    :missing => :missing
+    reason if shows_damage(reason) => {
+      log_failed_read(failure)
+      :damaged
+    }
+
+    else => ask_to_try_again(failure)
+  }
+}
+
+fn ask_to_try_again(failure: io.Error) -> never {
+  // The library has its own replies for a busy disk and a canceled request.
+  if failure.reason.is_transient() or failure.reason is :canceled { fail failure }
+
+  // Even a good file fails with `:changed` if it keeps being uploaded again or touched meanwhile.
+  log_failed_read(failure)
+  fail error.new(503, "a scan's file is in use", code: "busy")
+}
+
+fn log_failed_read(failure: io.Error) { Log.line("can't read a scan: {failure}") }
 
 // In a caller's claim, this says that it read that scan, and got that verdict.
 pub spec fn was_read_as(scan: Scan?, status: ScanStatus) -> Bool {

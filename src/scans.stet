@@ -31,9 +31,7 @@ fn upload(clerk: Clerk, request: Request, audit: Str, batch: Str, body: http.Bod
 
   claim before with_scan(_, _, _, scan) { has_hash(body.bytes, scan.sha256) }
 
-  check_is_not_form(request)
-  error.check(not body.bytes.is_empty(), "the scan is empty", code: "empty_scan")
-  check_is_whole_file(request, body.bytes.size)
+  check_is_the_file_itself(request, body.bytes.size)
   scan = request.compute(() => Scan.of(body.bytes))
   prove scan == Scan.of(body.bytes)
 
@@ -48,20 +46,20 @@ fn upload(clerk: Clerk, request: Request, audit: Str, batch: Str, body: http.Bod
   })
 }
 
-// This goes by the type alone, since a scan may hold any bytes, even ones that look like a form.
-fn check_is_not_form(request: Request) {
-  media_type = request.media_type() else return
-  if media_type == "application/x-www-form-urlencoded" or media_type.starts_with("multipart/") {
+// The body is saved as it is, so it can't be a form, nothing, a piece of the file or an encoding of
+// it. Keep these in this order, since an upload with several faults is told of the first.
+fn check_is_the_file_itself(request: Request, size: Size) {
+  // `media_type` itself refuses a `Content-Type` that isn't UTF-8.
+  if request.media_type() is some(media_type) and is_form(media_type) {
     fail error.new(
       415,
       "send the file itself and not a form: use curl -T FILE, or give the file's own Content-Type",
       code: "wrapped_scan",
     )
   }
-}
 
-// The body is saved as it is, so it can't be a piece of the file, or the file in a wrapper.
-fn check_is_whole_file(request: Request, size: Size) {
+  error.check(size > 0, "the scan is empty", code: "empty_scan")
+
   if request.header("content-range") is some(range) and range != "bytes 0-{size - 1}/{size}" {
     fail error.bad_request("an upload can't be resumed, so send it all", code: "partial_scan")
   }
@@ -70,6 +68,11 @@ fn check_is_whole_file(request: Request, size: Size) {
   if not coding.equals_no_case_ascii("identity") {
     fail error.new(415, "send the file itself, with no form or encoding", code: "wrapped_scan")
   }
+}
+
+// This goes by the type alone, since a scan may hold any bytes, even ones that look like a form.
+fn is_form(media_type: Str) -> Bool {
+  media_type == "application/x-www-form-urlencoded" or media_type.starts_with("multipart/")
 }
 
 // The same scan may be uploaded again even after the freeze, which mends a lost or damaged file.
