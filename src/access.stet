@@ -1,13 +1,15 @@
-// Who may do what. A handler's first parameter names the lowest role that may call it.
+// Who's who, and who may do what. A handler's first parameter names the lowest role that may call
+// it.
+import error
 import json { Json }
 import server/http
-import server/members { Member }
+import server/saved_state { Tx }
 import server/verbs
 import ./state { State, is_in_sample }
 
 // Each role includes the ones before it. A member's saved role is the position in this list, so
 // changing the order would change what existing accounts may do. An admin's may be higher, as
-// `rank_of_next_admin` explains.
+// `rank_of_next_admin` in accounts.stet explains.
 pub type Role = observer | clerk | supervisor | admin
 pub Role is Json
 
@@ -18,19 +20,16 @@ pub fn Role.of_rank(rank: Int) -> Role {
   Role.all.get(rank) else panic("no account's rank is negative")
 }
 
-// An admin may remove just those of a lower rank. So each new one is ranked above everyone who is
-// there already, and can remove any of them, while none of them can remove the new one.
-pub fn rank_of_next_admin(accounts: [Member]) -> Int {
-  claim Role.of_rank(result) is :admin
-  claim every account in accounts { account.role < result }
+// A number in a type can't come from a call of `rank`, so the claim ties these to their roles.
+const clerk_rank = 1
+const supervisor_rank = 2
+claim clerk_rank == Role.clerk.rank() and supervisor_rank == Role.supervisor.rank()
 
-  highest = accounts.map(account => account.role).max() else return Role.admin.rank()
-  max(highest + 1, Role.admin.rank())
-}
-
-pub type Clerk = verbs.HasRole<Text, 1>
-pub type Supervisor = verbs.HasRole<Text, 2>
+pub type Clerk = verbs.HasRole<Text, clerk_rank>
+pub type Supervisor = verbs.HasRole<Text, supervisor_rank>
 pub type Admin = http.Staff<Text>  // main sets `staff_role` to the admin's.
+
+pub fn caller_name(tx: Tx) -> Text { error.found(tx.members.get(tx.user_id)).name }
 
 pub fn may_correct_frozen_box(rank: Int) -> Bool { rank >= Role.supervisor.rank() }
 

@@ -1,6 +1,7 @@
-// Logging in, and the admin's routes for accounts. Nobody can sign themselves up.
+// Logging in, the admin's routes for accounts, and adding an admin. Nobody can sign themselves up.
 import error
 import json { Json }
+import settings
 import server/account
 import server/http { Anyone, Created, NoLimit, Reply, Request, Response, SignedIn }
 import server/members
@@ -76,4 +77,28 @@ fn remove(admin: Admin, request: Request, member: Str) -> Response {
     members.remove_account(edit tx, member, members.as_staff(admin), database)
     http.empty(204)
   })
+}
+
+// main calls this at each start. It's the only way to add an admin.
+pub fn add_admin_if_new() {
+  accounts = database.members()
+
+  // Every admin who is here already ranks below the next one, so the library would warn that they
+  // don't work.
+  if settings.text("ADMIN_NAME") is some(name) and accounts.by_name(name) is some(named) {
+    if Role.of_rank(named.role) is :admin { return }
+  }
+
+  rank = rank_of_next_admin(accounts.list().items)
+  members.add_admin_from_env("ADMIN_NAME", "ADMIN_PASSWORD", database, role: rank)
+}
+
+// An admin may remove just those of a lower rank. So each new one is ranked above everyone who is
+// there already, and can remove any of them, while none of them can remove the new one.
+fn rank_of_next_admin(accounts: [members.Member]) -> Int {
+  claim Role.of_rank(result) is :admin
+  claim every account in accounts { account.role < result }
+
+  highest = accounts.map(account => account.role).max() else return Role.admin.rank()
+  max(highest + 1, Role.admin.rank())
 }

@@ -2,9 +2,8 @@
 import error
 import json { Json }
 import server/http { Created, Reply, Request, Response, SignedIn }
-import server/saved_state { Tx }
 import server/verbs { Verbs }
-import ./access { Supervisor }
+import ./access { Supervisor, caller_name }
 import ./state { Audit, AuditName, BallotCount, Freeze, State, database }
 
 pub fn add_routes(edit router: http.Router<Text>) {
@@ -88,8 +87,6 @@ fn freeze_manifest(supervisor: Supervisor, request: Request, audit: Str) -> Resp
     http.json_of(200, view(state, audit))
   })
 }
-
-pub fn caller_name(tx: Tx) -> Text { error.found(tx.members.get(tx.user_id)).name }
 
 fn download_manifest(_: SignedIn<Text>, request: Request, audit: Str) -> Response {
   csv = database.read(request, state => frozen_csv(state, audit))

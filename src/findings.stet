@@ -3,8 +3,7 @@ import error
 import json { Json }
 import server/http { Created, Reply, Request, Response }
 import server/verbs { Verbs }
-import ./access { Clerk }
-import ./audits { caller_name }
+import ./access { Clerk, caller_name }
 import ./scan_files { Scan, ScanStatus, was_read_as }
 import ./state { Finding, Note, Result, State, database }
 

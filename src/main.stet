@@ -40,19 +40,6 @@ fn sign_in(request: http.SignInRequest) -> auth.SignIn<Text> {
   members.identify_caller(request, database.members())
 }
 
-fn add_admin_if_new() {
-  accounts = database.members()
-
-  // Every admin who is here already ranks below the next one, so the library would warn that they
-  // don't work.
-  if settings.text("ADMIN_NAME") is some(name) and accounts.by_name(name) is some(named) {
-    if Role.of_rank(named.role) is :admin { return }
-  }
-
-  rank = access.rank_of_next_admin(accounts.list().items)
-  members.add_admin_from_env("ADMIN_NAME", "ADMIN_PASSWORD", database, role: rank)
-}
-
 fn main() {
   system.private_file_modes()  // so that this machine's other users can't read what it saves
   host = settings.host("HOST") else "127.0.0.1"
@@ -66,7 +53,7 @@ fn main() {
   // Check the settings first, since opening the data may upgrade it, and that can't be undone.
   http_config.validate(host)
   with saved_state.Store = database.open() {
-    add_admin_if_new()
+    accounts.add_admin_if_new()
     with settings.Given = settings.give(scan_files.Folder.open(database.upload_folder().path)) {
       cores.each(config.core_count(port), _ => {
         http.serve(

@@ -3,8 +3,7 @@ import error
 import json { Json }
 import server/http { Request, Response, SignedIn }
 import server/verbs { Verbs }
-import ./access { Supervisor }
-import ./audits { caller_name }
+import ./access { Supervisor, caller_name }
 import ./draw { Draw, SampleSize, Seed }
 import ./state { Audit, Seeding, State, database }
 

@@ -3,8 +3,7 @@ import error
 import json { Json }
 import server/http { Created, Reply, Request, Response, SignedIn }
 import server/verbs { Verbs }
-import ./access { Supervisor }
-import ./audits { caller_name }
+import ./access { Supervisor, caller_name }
 import ./hashing { sha256_hex }
 import ./record
 import ./scan_files
