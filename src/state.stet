@@ -4,10 +4,9 @@ import json { Json }
 import server/saved_state { Tx }
 import server/store
 import ./access { Role }
-import ./draw { Draw, SampleSize, Seed, max_draws }
-import ./hashing { sha256_hex }
-import ./manifest { Ballots, Entry, Manifest, max_batches }
-import ./record
+import ./draw { Draw, SampleSize, Seed }
+import ./manifest { Ballots, Entry, Manifest }
+import ./rules
 import ./scan_files { Scan, ScanStatus }
 
 pub type AuditName = Text where not it.is_blank() and it.char_count() <= 200
@@ -241,7 +240,7 @@ pub fn State.latest_finding(self, audit: Text, batch: Text) -> (Int, Finding)? {
 
 // Whether the audit has had no new draw or finding since. Neither is ever removed, so their counts
 // tell that, whatever the clock does.
-fn State.is_as_signed(self, audit: Text, sign_off: SignOff) -> Bool {
+pub fn State.is_as_signed(self, audit: Text, sign_off: SignOff) -> Bool {
   sign_off.size == @sample_size(audit) and sign_off.findings == @findings.count_under(audit)
 }
 
@@ -255,160 +254,118 @@ pub fn State.current_sign_off(self, audit: Text) -> (Int, SignOff)? {
 pub State is saved_state.Stored {
   keeps_members = true
 
+  // Each rule is checked at every write, and the log names the first that's broken. `guard_rule`
+  // does just that. With `keeps_rule`, `stet prove` also shows that no route can break the rule.
+  // That takes a second line, since a `proved require` never runs. It can't go in a helper, because
+  // this function would then have to prove it, and not the routes.
   fn rules(before: State, after: State, edit tx: Tx) {
-    // A new table won't compile until it's listed here.
-    State { audits, batches, draws, findings, sign_offs, records } = after
-
+    guard_writers_role(before, after, edit tx)
     is_supervisor = tx.role >= Role.supervisor.rank()
-    by_supervisor = audits.all_changes(before.audits, (_, _, _) => is_supervisor)
-      and draws.all_changes(before.draws, (_, _, _) => is_supervisor)
 
-    tx.guard_rule("only a supervisor changes an audit or draws", by_supervisor)
-
-    by_staff = batches.all_changes(before.batches, (_, _, _) => tx.role >= Role.clerk.rank())
-    tx.guard_rule("only staff change a batch", by_staff)
-
-    within_limit = batches.all_changes(before.batches, ((audit, _), _, _) => {
-      batches.count_under(audit) <= max_batches
-    })
-
+    // Batches. An honest request can go over their limit, so that can't be proved, and gets 409.
+    within_limit = rules.batches_are_within_limit(before, after)
     tx.guard_rule("a manifest's size is limited", within_limit, message: "The manifest is full.")
 
-    // This looks at the audit after the change, so the one that freezes it can't edit a batch
-    // either. The box is left out, since it isn't in the manifest.
-    only_while_open = batches.all_changes(before.batches, ((audit, _), old_batch, new_batch) => {
-      if not after.is_frozen(audit) { return true }
-      match (old_batch, new_batch) {
-        (some(was), some(now)) => now == Batch { ..was, box: now.box }
-        else => old_batch == new_batch
-      }
-    })
+    var kept =
+      tx.keeps_rule("a frozen manifest never changes", rules.frozen_batches_stay(before, after))
+    proved require kept
 
-    kept_only_while_open = tx.keeps_rule("a frozen manifest never changes", only_while_open)
-    proved require kept_only_while_open
-
-    moved_by_supervisor = batches.all_changes(
-      before.batches,
-      ((audit, _), old_batch, new_batch) => {
-        old_batch == new_batch or is_supervisor or not after.is_frozen(audit)
-      },
+    kept = tx.keeps_rule(
+      "only a supervisor changes a frozen batch's box",
+      rules.may_change_boxes(before, after, is_supervisor),
     )
+    proved require kept
 
-    kept_moved_by_supervisor =
-      tx.keeps_rule("only a supervisor changes a frozen batch's box", moved_by_supervisor)
-    proved require kept_moved_by_supervisor
+    // Audits
+    kept =
+      tx.keeps_rule("a freeze is never undone or redone", rules.freezes_are_final(before, after))
+    proved require kept
 
-    freeze_is_final = audits.all_changes(before.audits, (_, old_audit, new_audit) => {
-      old_audit?.freeze is none or old_audit?.freeze == new_audit?.freeze
-    })
+    kept = tx.keeps_rule(
+      "a freeze has its own batches' hash and total",
+      rules.freezes_match_batches(before, after),
+    )
+    proved require kept
 
-    kept_freeze_is_final = tx.keeps_rule("a freeze is never undone or redone", freeze_is_final)
-    proved require kept_freeze_is_final
+    kept = tx.keeps_rule(
+      "the seed is entered once, after the freeze",
+      rules.seeds_come_once(before, after),
+    )
+    proved require kept
 
-    publishes_its_batches = audits.all_changes(before.audits, (id, old_audit, new_audit) => {
-      freeze = new_audit?.freeze else return true
-      if old_audit?.freeze == freeze { return true }
-      frozen = after.manifest(id)
-      freeze.manifest_sha256 == frozen.sha256() and freeze.ballots == frozen.ballots()
-    })
+    kept = tx.keeps_rule("an audit is never renamed or deleted", rules.audits_stay(before, after))
+    proved require kept
 
-    kept_publishes_its_batches =
-      tx.keeps_rule("a freeze has its own batches' hash and total", publishes_its_batches)
-    proved require kept_publishes_its_batches
+    // Draws
+    kept = tx.keeps_rule("a draw is never changed or removed", rules.draws_are_final(before, after))
+    proved require kept
 
-    seeded_once = audits.all_changes(before.audits, (id, old_audit, new_audit) => {
-      old_audit?.seeding == new_audit?.seeding
-        or (old_audit?.seeding is none and before.is_frozen(id))
-    })
+    kept = tx.keeps_rule(
+      "the saved draws are those of the frozen manifest and the seed",
+      rules.draws_are_repeatable(before, after),
+    )
+    proved require kept
 
-    kept_seeded_once = tx.keeps_rule("the seed is entered once, after the freeze", seeded_once)
-    proved require kept_seeded_once
+    // Findings
+    kept = tx.keeps_rule(
+      "a finding is never changed or removed",
+      rules.findings_are_final(before, after),
+    )
+    proved require kept
 
-    // Otherwise a sample that someone disliked could be hidden, or passed off as another contest's.
-    audits_stay = audits.all_changes(before.audits, (_, old_audit, new_audit) => {
-      old_audit is none or old_audit?.name == new_audit?.name
-    })
+    kept =
+      tx.keeps_rule("only a drawn batch gets a finding", rules.findings_follow_draws(before, after))
+    proved require kept
 
-    kept_audits_stay = tx.keeps_rule("an audit is never renamed or deleted", audits_stay)
-    proved require kept_audits_stay
-
-    draws_are_final = draws.all_old_rows(before.draws, _ => false)
-    kept_draws_are_final = tx.keeps_rule("a draw is never changed or removed", draws_are_final)
-    proved require kept_draws_are_final
-
-    // Repeating a draw takes the whole manifest, so it's done once, at the last of the new rows.
-    are_repeatable = draws.all_changes(before.draws, ((audit, number), _, _) => {
-      if number < 1 or number > max_draws { return false }
-      next = (audit, number + 1)
-      (draws.has(next) and not before.draws.has(next)) or after.has_repeatable_draws(audit, number)
-    })
-
-    kept_are_repeatable =
-      tx.keeps_rule("the saved draws are those of the frozen manifest and the seed", are_repeatable)
-    proved require kept_are_repeatable
-
-    found_by_staff =
-      findings.all_changes(before.findings, (_, _, _) => tx.role >= Role.clerk.rank())
-    tx.guard_rule("only staff add a finding", found_by_staff)
-
-    findings_are_final = findings.all_old_rows(before.findings, _ => false)
-    kept_findings_are_final =
-      tx.keeps_rule("a finding is never changed or removed", findings_are_final)
-    proved require kept_findings_are_final
-
-    are_of_drawn = findings.all_changes(before.findings, ((audit, batch, _), _, _) => {
-      before.is_drawn(audit, batch)
-    })
-
-    kept_are_of_drawn = tx.keeps_rule("only a drawn batch gets a finding", are_of_drawn)
-    proved require kept_are_of_drawn
-
-    are_in_turn = findings.all_changes(before.findings, ((audit, batch, number), _, _) => {
-      (last, _) = before.latest_finding(audit, batch) else return number == 1
-      is_supervisor and last.checked_add(1) == number
-    })
-
-    kept_are_in_turn = tx.keeps_rule(
+    kept = tx.keeps_rule(
       "a batch's first finding is 1, and only a supervisor adds the next",
-      are_in_turn,
+      rules.findings_are_in_turn(before, after, is_supervisor),
     )
-    proved require kept_are_in_turn
+    proved require kept
 
-    had_scans = findings.all_changes(before.findings, (_, _, finding) => {
-      finding?.result is not some(:matches | :differs) or finding?.scan is some(:intact)
-    })
+    kept = tx.keeps_rule(
+      "only an intact scan matches or differs",
+      rules.compared_scans_are_intact(before, after),
+    )
+    proved require kept
 
-    kept_had_scans = tx.keeps_rule("only an intact scan matches or differs", had_scans)
-    proved require kept_had_scans
+    // Sign-offs and their records
+    kept = tx.keeps_rule(
+      "a sign-off or its record is never changed or removed",
+      rules.rounds_are_final(before, after),
+    )
+    proved require kept
 
-    signed_by_supervisor = sign_offs.all_changes(before.sign_offs, (_, _, _) => is_supervisor)
-    tx.guard_rule("only a supervisor signs off", signed_by_supervisor)
+    kept = tx.keeps_rule(
+      "a sign-off is the next round, and records every drawn batch",
+      rules.rounds_are_complete(before, after),
+    )
+    proved require kept
 
-    rounds_are_final = sign_offs.all_old_rows(before.sign_offs, _ => false)
-      and records.all_old_rows(before.records, _ => false)
-
-    kept_rounds_are_final =
-      tx.keeps_rule("a sign-off or its record is never changed or removed", rounds_are_final)
-    proved require kept_rounds_are_final
-
-    are_complete = sign_offs.all_changes(before.sign_offs, ((audit, round), _, added) => {
-      sign_off = added else return false
-      lines = record.lines_of(before, audit) else return false
-      csv = record.csv_of(lines)
-      round == before.sign_offs.count_under(audit) + 1
-        and sign_off.size > 0
-        and before.is_as_signed(audit, sign_off)
-        and after.is_as_signed(audit, sign_off)
-        and records.get((audit, round)) == csv
-        and sign_off.record_sha256 == sha256_hex(csv)
-    })
-
-    kept_are_complete =
-      tx.keeps_rule("a sign-off is the next round, and records every drawn batch", are_complete)
-    proved require kept_are_complete
-
-    are_signed = records.all_changes(before.records, (key, _, _) => sign_offs.has(key))
-    kept_are_signed = tx.keeps_rule("a record has a sign-off", are_signed)
-    proved require kept_are_signed
+    kept = tx.keeps_rule("a record has a sign-off", rules.records_are_signed(before, after))
+    proved require kept
   }
+}
+
+// Who may write to each table. These are only guarded, since a route keeps them by its handler's
+// first parameter, and a proof can't tell that `tx.role` is the role that let the caller in.
+fn guard_writers_role(before: State, after: State, edit tx: Tx) {
+  // A new table won't compile until it's listed here. A record is only saved with a sign-off.
+  State { audits, batches, draws, findings, sign_offs, records: _ } = after
+  is_staff = tx.role >= Role.clerk.rank()
+  is_supervisor = tx.role >= Role.supervisor.rank()
+
+  by_supervisor = audits.all_changes(before.audits, (_, _, _) => is_supervisor)
+    and draws.all_changes(before.draws, (_, _, _) => is_supervisor)
+
+  tx.guard_rule("only a supervisor changes an audit or draws", by_supervisor)
+
+  by_staff = batches.all_changes(before.batches, (_, _, _) => is_staff)
+  tx.guard_rule("only staff change a batch", by_staff)
+
+  found_by_staff = findings.all_changes(before.findings, (_, _, _) => is_staff)
+  tx.guard_rule("only staff add a finding", found_by_staff)
+
+  signed_by_supervisor = sign_offs.all_changes(before.sign_offs, (_, _, _) => is_supervisor)
+  tx.guard_rule("only a supervisor signs off", signed_by_supervisor)
 }
