@@ -65,16 +65,16 @@ pub data Finding { result: Result, note: Note?, by: Text, at: Moment, scan: Scan
 // `size` and `findings` are how many draws and findings the audit had then.
 pub data SignOff { size: Int, findings: Int, record_sha256: Text, by: Text, at: Moment }
 
-type Batches = store.Table<(Text, Text), Batch, store.InMemory, BatchIndexes>
+pub type Batches = store.Table<(Text, Text), Batch, store.InMemory, BatchIndexes>
 pub type Draws = store.Table<(Text, Int), Draw, store.InMemory, DrawIndexes>
 
 pub type State {
   pub audits: store.Table<Text, Audit> = store.Table(),
   // By audit and batch id.
-  pub batches: store.Table<(Text, Text), Batch, store.InMemory, BatchIndexes> = store.Table(),
+  pub batches: Batches = store.Table(),
   // By audit and the draw's number, from 1. They could be worked out again, but are kept as a
   // record.
-  pub draws: store.Table<(Text, Int), Draw, store.InMemory, DrawIndexes> = store.Table(),
+  pub draws: Draws = store.Table(),
   // By audit, batch id and the finding's number, from 1.
   pub findings: store.Table<(Text, Text, Int), Finding> = store.Table(),
   // By audit and round, from 1.
