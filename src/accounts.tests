@@ -1,8 +1,8 @@
 import tasks
 import server/scenarios { anonymous, checkpoint, power_loss, start }
 import ./county {
-  account_json, add_batch, admin, freeze, hire, new_audit, put_seed, seeded_audit, try_login,
-  with_server,
+  account_json, account_path, add_batch, admin, freeze, hire, new_audit, put_seed, seeded_audit,
+  try_login, with_server,
 }
 
 with scenarios
@@ -64,8 +64,6 @@ fn restart_with_admin(name: Str, in_capitals: Bool = false) {
   spelling = if in_capitals { name.upper_ascii() } else { name }
   start(["ADMIN_NAME={spelling}", "ADMIN_PASSWORD={name} password"])
 }
-
-fn account_path(name: Str) -> Text { "/accounts/{try_login(name).text_at("id")}" }
 
 test "a later admin removes an earlier one for good, and what that one entered keeps her name" {
   with_server(() => {

@@ -31,6 +31,8 @@ pub fn hire(name: Str, role: Str) -> TestClient {
   log_in(name)
 }
 
+pub fn account_path(name: Str) -> Text { "/accounts/{try_login(name).text_at("id")}" }
+
 // Returns the new audit's path.
 pub fn new_audit(supervisor: TestClient) -> Text {
   "/audits/{supervisor.post("/audits", `{"name":"May"}`).text_at("id")}"

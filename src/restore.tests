@@ -5,8 +5,8 @@ import ./report { Report }
 import ./scan_files { ScanStatus }
 import ./state { Result }
 import ./county {
-  add_finding, admin, example_scans, example_seed, frozen_example, hash_of, put_seed, put_size,
-  scan_file, sign_off, upload_scan, with_server,
+  account_path, add_finding, admin, example_scans, example_seed, frozen_example, hash_of, hire,
+  put_seed, put_size, scan_file, sign_off, upload_scan, with_server,
 }
 
 with scenarios
@@ -115,6 +115,19 @@ test "the steps bring back both rounds after a restore from before the seed" {
     ]
 
     expect put_size(ada, audit, 3).status() == 409
+  })
+}
+
+test "a restore brings back a removed account, until it's removed again" {
+  with_server(() => {
+    (ada, sue) = (admin(), hire("sue", "supervisor"))
+    account = account_path("sue")
+    backup = store_files()
+    expect ada.delete(account).status() == 204 and sue.get("/audits").status() == 401
+
+    restore(backup)
+    expect sue.get("/audits").status() == 200
+    expect ada.delete(account).status() == 204 and sue.get("/audits").status() == 401
   })
 }
 

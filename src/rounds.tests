@@ -3,8 +3,8 @@ import json
 import server/scenarios { Reply, TestClient, kill, remove_file, start, write_file }
 import ./report { Report }
 import ./county {
-  add_finding, admin, boxes_in, correct_batch, example_seed, frozen_example, hash_of, hire,
-  put_seed, put_size, scan_file, sign_off, totals_in, try_login, upload_scan, with_server,
+  account_path, add_finding, admin, boxes_in, correct_batch, example_seed, frozen_example, hash_of,
+  hire, put_seed, put_size, scan_file, sign_off, totals_in, upload_scan, with_server,
 }
 
 with scenarios
@@ -113,7 +113,7 @@ fn Scene.draw_a_batch_again(self) {
 
 fn Scene.lose_a_clerk_and_a_scan(self) {
   before = @olga.get("{@audit}/report").body
-  expect admin().delete("/accounts/{try_login("cleo").text_at("id")}").status() == 204
+  expect admin().delete(account_path("cleo")).status() == 204
   remove_file(scan_file("sheet one"))
   kill()
   start([])
